@@ -1,0 +1,129 @@
+// The ranges of each trait, and the cell that a candidate's traits select.
+
+must only panic explicitly
+
+// The position of one range on each axis, in the grid's order.
+pub type Cell = List<Int>
+
+pub type GridError = too_few_edges(Text) | edges_not_rising(Text) | repeated_axis(Text)
+
+pub GridError is Shown {
+  fn text(self) -> Text {
+    match self {
+      :too_few_edges(name) => "the axis {name} needs at least one range, and so two edges"
+      :edges_not_rising(name) => "each edge of the axis {name} has to be above the one before"
+      :repeated_axis(name) => "two axes are called {name}"
+    }
+  }
+}
+
+// One trait, cut into ranges. A range includes its lower edge, and only the last one includes its
+// upper edge too.
+pub type Axis { pub readonly name: Text, pub readonly edges: List<F64> }
+  claim @edges.size >= 2 and is_rising(@edges)
+
+// Makes an axis with a range between each edge and the next. The first and last may be infinite.
+pub fn Axis.new(name: Str, edges: [F64]) -> Axis fails GridError {
+  claim succeeds == (edges.size >= 2 and is_rising(edges))
+  claim if succeeds { result.name == name and identical(result.edges, edges) }
+
+  if edges.size < 2 { fail :too_few_edges(name) }
+  for i in 1..edges.size {
+    invariant is_rising(edges[..i])
+
+    // This is written with `not` so that it refuses a NaN too.
+    if not edges[i - 1] < edges[i] { fail :edges_not_rising(name) }
+  }
+
+  Axis { name, edges }
+}
+
+// Makes an axis whose ranges are equally wide.
+pub fn Axis.even(name: Str, low: F64, high: F64, ranges: Size) -> Axis fails GridError {
+  if ranges == 0 { fail :too_few_edges(name) }
+  Axis.new(name, List.filled_by(ranges + 1, i => part_way(low, high, i, ranges)))
+}
+
+// Dividing last keeps whole numbers exact. Reducing the fraction first makes 2 of 10 round just as
+// 1 of 5 does, so that an axis shares its edges with a coarser one.
+fn part_way(low: F64, high: F64, steps: Size, total: Size) -> F64 {
+  common = F64(steps.gcd(total))
+  (done, whole) = (F64(steps) / common, F64(total) / common)
+  (low * (whole - done) + high * done) / whole
+}
+
+pub fn Axis.range_count(self) -> Int { @edges.size - 1 }
+
+// Returns the position of the range that a value is in, or none if it's off the axis.
+pub fn Axis.range_of(self, value: F64) -> Int? {
+  claim (result is not none) == @covers(value)
+  claim if result is some(range) { @holds(range, value) }
+  claim every range in 0..@edges.size - 1 {
+    if @holds(range, value) { result == range }
+  }
+
+  if not @edges[0] <= value <= @edges[@edges.size - 1] { return none }
+  @edges[1..@edges.size - 1].partition_point(edge => edge <= value)
+}
+
+// It has a cell for each combination of its axes' ranges.
+pub type Grid { pub readonly axes: List<Axis> }
+
+pub fn Grid.new(take axes: List<Axis>) -> Grid fails GridError {
+  var names = Set<Text>()
+  for axis in axes {
+    if not names.add(axis.name) { fail :repeated_axis(axis.name) }
+  }
+
+  Grid { axes }
+}
+
+// Returns the cell that the traits select. It's none if one of them is off its axis, or there isn't
+// one for each axis.
+pub fn Grid.cell_of(self, traits: [F64]) -> Cell? {
+  claim (result is not none) == @covers(traits)
+  claim if result is some(cell) { @holds(cell, traits) }
+  claim every cell: Cell {
+    if @holds(cell, traits) { result == cell }
+  }
+
+  if traits.size != @axes.size { return none }
+  var cell = Cell()
+  for i, axis in @axes { cell.push(try axis.range_of(traits[i])) }
+  cell
+}
+
+// Returns none if there are more cells than an Int can count.
+pub fn Grid.cell_count(self) -> Int? {
+  var count = 1
+  for axis in @axes { count = try count.checked_mul(axis.range_count()) }
+  count
+}
+
+// The claims are written in these terms.
+
+spec fn is_rising(edges: [F64]) -> Bool {
+  every j in 0..edges.size {
+    every i in 0..j { edges[i] < edges[j] }
+  }
+}
+
+pub spec fn Axis.covers(self, value: F64) -> Bool { @edges[0] <= value <= @edges[@edges.size - 1] }
+
+pub spec fn Axis.holds(self, range: Int, value: F64) -> Bool {
+  last = @edges.size - 2
+  0 <= range <= last
+    and @edges[range] <= value
+    and if range == last { value <= @edges[range + 1] } else { value < @edges[range + 1] }
+}
+
+pub spec fn Grid.covers(self, traits: [F64]) -> Bool {
+  traits.size == @axes.size and every i, axis in @axes { axis.covers(traits[i]) }
+}
+
+// Whether each trait is within the range that the cell has for it.
+pub spec fn Grid.holds(self, cell: [Int], traits: [F64]) -> Bool {
+  cell.size == @axes.size
+    and traits.size == @axes.size
+    and every i, axis in @axes { axis.holds(cell[i], traits[i]) }
+}

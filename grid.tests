@@ -1,0 +1,58 @@
+const nan = 0.0 / 0.0
+
+test "a range includes its lower edge, and the last includes its upper edge too" {
+  axis = Axis.new("size", [0.0, 1.0, 5.0])
+  expect axis.range_count() == 2
+  expect axis.range_of(0.0) == 0 and axis.range_of(-0.0) == 0 and axis.range_of(0.999) == 0
+  expect axis.range_of(1.0) == 1 and axis.range_of(5.0) == 1
+  expect axis.range_of(each(-0.001, 5.001, nan, F64.infinity())) is none
+}
+
+test "infinite edges leave an axis open at its ends" {
+  axis = Axis.new("tilt", [-F64.infinity(), 0.0, F64.infinity()])
+  expect axis.range_of(-F64.infinity()) == 0 and axis.range_of(1e300) == 1
+  expect axis.range_of(nan) is none
+}
+
+test "an axis needs a range, and edges that rise" {
+  expect Axis.new("a", []) fails :too_few_edges("a")
+  expect Axis.new("a", [1.0]) fails :too_few_edges("a")
+  expect Axis.even("a", 0.0, 1.0, 0) fails :too_few_edges("a")
+  expect Axis.new("a", [0.0, 1.0, each(1.0, 0.5, nan)]) fails :edges_not_rising("a")
+  expect Axis.even("a", 1.0, each(1.0, 0.0, nan, F64.infinity()), 4) fails :edges_not_rising("a")
+}
+
+test "an even axis gives each whole number its own range" {
+  ranges = each(1, 49, 100)
+  axis = Axis.even("size", -7.0, F64(ranges - 7), ranges)
+  for i in 0..ranges { expect axis.range_of(F64(i - 7)) == i }
+}
+
+test "an even axis has the edges that a person would write" {
+  expect Axis.even("share", 0.0, 1.0, 5).edges == [0.0, 0.2, 0.4, 0.6, 0.8, 1.0]
+  odd = Axis.even("share", 0.1, 0.7, 3)
+  expect odd.edges[0] == 0.1 and odd.edges[3] == 0.7
+}
+
+test "a cell has a range for each trait" {
+  grid = Grid.new([Axis.even("size", 0.0, 30.0, 3), Axis.even("symmetry", 0.0, 1.0, 4)])
+  expect grid.cell_count() == 12
+  expect grid.cell_of([25.0, 0.3]) == [2, 1]
+  expect grid.cell_of([25.0, 1.3]) is none and grid.cell_of([25.0]) is none
+}
+
+test "a grid with no axes has one cell" {
+  grid = Grid.new([])
+  expect grid.cell_count() == 1 and grid.cell_of([]) == Cell()
+}
+
+test "a grid may have more cells than can be counted" {
+  grid = Grid.new(List.filled_by(70, i => Axis.even("trait {i}", 0.0, 1.0, 2)))
+  expect grid.cell_count() is none
+  expect grid.cell_of(List.filled(70, 0.9)) == List.filled(70, 1)
+}
+
+test "two axes can't share a name" {
+  axis = Axis.even("size", 0.0, 1.0, 2)
+  expect Grid.new([axis, axis]) fails :repeated_axis("size")
+}
