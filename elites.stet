@@ -5,9 +5,16 @@ pub module
 
 must only panic explicitly
 
+import ./gallery
 import ./grid
 
 pub type Axis = grid.Axis
 pub type Cell = grid.Cell
 pub type Grid = grid.Grid
 pub type GridError = grid.GridError
+
+pub type Champion<T: Owned> = gallery.Champion<T>
+pub type Gallery<T: Owned> = gallery.Gallery<T>
+pub type Outcome = gallery.Outcome
+pub type Rating = gallery.Rating
+pub type RatingError = gallery.RatingError

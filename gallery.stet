@@ -1,0 +1,130 @@
+// The map that a search fills in, with the best candidate so far in each cell.
+
+must only panic explicitly
+
+import ./grid { Cell, Grid }
+
+// A higher score is better. There's one trait for each of the grid's axes, in the same order.
+pub data Rating { score: F64, traits: List<F64> }
+
+pub data Champion<T: Owned> { candidate: T, score: F64, traits: List<F64> }
+
+// What became of a candidate.
+pub table Outcome | is_win: Bool {
+  discovered      | true  // It filled an empty cell.
+  improved        | true  // It replaced a champion.
+  no_better       | false
+  off_grid        | false
+}
+
+// These are mistakes in the code that rated a candidate, and not faults of the candidate.
+pub type RatingError = wrong_trait_count(Int) | nan_score | nan_trait(Text)
+
+pub RatingError is Shown {
+  fn text(self) -> Text {
+    match self {
+      :wrong_trait_count(count) => "a rating needs one trait for each axis, but it has {count}"
+      :nan_score => "a candidate's score isn't a number"
+      :nan_trait(name) => "a candidate's {name} isn't a number"
+    }
+  }
+}
+
+pub type Gallery<T: Owned> {
+  pub readonly grid: Grid,
+  pub readonly champions: Map<Cell, Champion<T>> = Map(),
+}
+  claim every cell, champion in @champions { @grid.holds(cell, champion.traits) }
+  claim every _, champion in @champions { not champion.score.is_nan() }
+
+internal fn Gallery.new(take grid: Grid) -> Gallery<T> { Gallery { grid } }
+
+// Returns the share of the cells that have a champion, from 0 to 1.
+pub fn Gallery.coverage(self) -> F64 {
+  var cells = 1.0  // This is a float because a grid may have more cells than an Int can count.
+  for axis in @grid.axes { cells *= F64(axis.range_count()) }
+  F64(@champions.size) / cells
+}
+
+// Returns the champion of the cell that these traits select.
+pub fn Gallery.champion_for(self, traits: [F64]) -> read Champion<T>? {
+  @champions.get(try @grid.cell_of(traits))
+}
+
+// Returns the champion with the highest score of all.
+pub fn Gallery.best(self) -> read Champion<T>? {
+  scores = @champions.map((_, champion) => champion.score)
+  @champions.value_at(try scores.find_max_by(score => score))
+}
+
+// Makes a candidate the champion of its cell, unless one there is at least as good.
+internal fn Gallery.offer(edit self, take candidate: T, take rating: Rating) -> Outcome {
+  spec before = old self
+  spec rated = old rating
+
+  claim succeeds == is_usable(rated, before.grid)
+  claim @improves_on(before)
+  claim if fails or not result.is_win { identical(self, before) }
+  claim if succeeds { (result == :off_grid) == not @grid.covers(rated.traits) }
+
+  // Only the candidate's own cell changes, and it does so whenever the candidate deserves it.
+  claim if succeeds {
+    every cell: Cell {
+      if @grid.holds(cell, rated.traits) {
+        result == outcome_against(before.champions.get(cell)?.score, rated.score)
+          and if result.is_win { @champions[cell].is_of(old candidate, rated) }
+      } else {
+        identical(@champions.get(cell), before.champions.get(cell))
+      }
+    }
+  }
+
+  check_rating(rating, @grid)
+  cell = @grid.cell_of(rating.traits) else return :off_grid
+  outcome: Outcome = match @champions.get(cell) {
+    none => :discovered
+    some(champion) if rating.score > champion.score => :improved
+    some(_) => return :no_better
+  }
+
+  @champions[cell] = Champion { candidate, score: rating.score, traits: rating.traits }
+  outcome
+}
+
+// A champion whose score is NaN could never be beaten, so it would hold its cell for good.
+fn check_rating(rating: Rating, grid: Grid) fails RatingError {
+  if rating.score.is_nan() { fail :nan_score }
+  if rating.traits.size != grid.axes.size { fail :wrong_trait_count(rating.traits.size) }
+  if rating.traits.find_where(value => value.is_nan()) is some(i) {
+    fail :nan_trait(grid.axes[i].name)
+  }
+}
+
+// The claims are written in these terms.
+
+// Whether the grid is the same, no cell has been emptied, and each champion has either stayed just
+// as it was or given way to one with a strictly higher score.
+pub spec fn Gallery.improves_on(self, earlier: Gallery<T>) -> Bool {
+  identical(@grid, earlier.grid)
+    and @champions.size >= earlier.champions.size
+    and every cell, was in earlier.champions {
+      @champions.get(cell) is some(now) and (identical(now, was) or now.score > was.score)
+    }
+}
+
+spec fn is_usable(rating: Rating, grid: Grid) -> Bool {
+  not rating.score.is_nan()
+    and rating.traits.size == grid.axes.size
+    and every value in rating.traits { not value.is_nan() }
+}
+
+spec fn outcome_against(held: F64?, score: F64) -> Outcome {
+  to_beat = held else return :discovered
+  if score <= to_beat { :no_better } else { :improved }
+}
+
+spec fn Champion.is_of(self, candidate: T, rating: Rating) -> Bool {
+  identical(@candidate, candidate)
+    and identical(@score, rating.score)
+    and identical(@traits, rating.traits)
+}

@@ -1,0 +1,66 @@
+import ./grid { Axis }
+
+const nan = 0.0 / 0.0
+
+// It has four cells, each one unit wide.
+fn by_size() -> Gallery<Text> { Gallery.new(Grid.new([Axis.even("size", 0.0, 4.0, 4)])) }
+
+fn Gallery.enter(edit self, take candidate: T, score: F64, size: F64) -> Outcome {
+  @offer(candidate, Rating { score, traits: [size] })
+}
+
+test "a champion gives way only to a strictly better candidate" {
+  var gallery = by_size()
+  expect gallery.enter("first", 5.0, 1.2) == :discovered
+  expect gallery.enter("worse", 4.0, 1.5) == :no_better
+  expect gallery.enter("tied", 5.0, 1.5) == :no_better
+  expect gallery.champion_for([1.0])?.candidate == "first"
+  expect gallery.enter("better", 5.5, 1.9) == :improved
+  expect gallery.champion_for([1.0])?.candidate == "better"
+}
+
+test "even the worst score fills an empty cell" {
+  var gallery = by_size()
+  expect gallery.best() is none and gallery.coverage() == 0.0
+  expect gallery.enter("awful", -F64.infinity(), 0.0) == :discovered
+  expect gallery.enter("fine", 1.0, 4.0) == :discovered
+  expect gallery.enter("poor", -1.0, 2.0) == :discovered
+  expect gallery.best()?.candidate == "fine" and gallery.coverage() == 0.75
+  expect gallery.champion_for([1.0]) is none
+}
+
+test "a candidate that's off the grid isn't kept" {
+  var gallery = by_size()
+  expect gallery.enter("huge", 9.0, each(4.5, -0.5, F64.infinity())) == :off_grid
+  expect gallery.champions.is_empty()
+}
+
+test "a faulty rating is refused" {
+  var gallery = by_size()
+  expect gallery.enter("a", nan, 1.0) fails :nan_score
+  expect gallery.enter("a", 1.0, nan) fails :nan_trait("size")
+  expect gallery.offer("a", Rating { score: 1.0, traits: [1.0, 2.0] }) fails :wrong_trait_count(2)
+  expect gallery.champions.is_empty()
+}
+
+// There are few values, so that entries often tie and share a cell. Some are off the grid.
+type Few = Int where -1 <= it <= 4
+data Entry { score: Few, x: Few, y: Few }
+
+test "each cell has the first of the best entries that fell in it" (entries: List<Entry>) {
+  grid = Grid.new([Axis.even("x", 0.0, 4.0, 2), Axis.new("y", [0.0, 1.0, 3.0])])
+  var gallery = Gallery<Int>.new(grid)
+  for i, entry in entries {
+    _ = gallery.offer(i, Rating { score: F64(entry.score), traits: [F64(entry.x), F64(entry.y)] })
+  }
+
+  var expected = Map<Cell, Int>()
+  for i, entry in entries {
+    if entry.x < 0 or entry.y < 0 or entry.y > 3 { continue }
+    cell: Cell = [if entry.x < 2 { 0 } else { 1 }, if entry.y < 1 { 0 } else { 1 }]
+    if entry.score > entries[expected.get_or_insert(cell, i)].score { expected[cell] = i }
+  }
+
+  expect Map.of_pairs(gallery.champions.map((cell, it) => (cell, it.candidate))) == expected
+  expect gallery.coverage() == F64(expected.size) / 4.0
+}
