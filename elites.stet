@@ -7,6 +7,7 @@ must only panic explicitly
 
 import ./gallery
 import ./grid
+import ./history
 
 pub type Axis = grid.Axis
 pub type Cell = grid.Cell
@@ -18,3 +19,7 @@ pub type Gallery<T: Owned> = gallery.Gallery<T>
 pub type Outcome = gallery.Outcome
 pub type Rating = gallery.Rating
 pub type RatingError = gallery.RatingError
+
+pub type Ancestor = history.Ancestor
+pub type Id = history.Id
+pub type Origin = history.Origin

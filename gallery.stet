@@ -3,11 +3,12 @@
 must only panic explicitly
 
 import ./grid { Cell, Grid }
+import ./history { Ancestor, History, Id, Origin }
 
 // A higher score is better. There's one trait for each of the grid's axes, in the same order.
 pub data Rating { score: F64, traits: List<F64> }
 
-pub data Champion<T: Owned> { candidate: T, score: F64, traits: List<F64> }
+pub data Champion<T: Owned> { id: Id, candidate: T, score: F64, traits: List<F64> }
 
 // What became of a candidate.
 pub table Outcome | is_win: Bool {
@@ -33,9 +34,11 @@ pub RatingError is Shown {
 pub type Gallery<T: Owned> {
   pub readonly grid: Grid,
   pub readonly champions: Map<Cell, Champion<T>> = Map(),
+  history: History = History.new(),
 }
   claim every cell, champion in @champions { @grid.holds(cell, champion.traits) }
   claim every _, champion in @champions { not champion.score.is_nan() }
+  claim every _, champion in @champions { is_recorded(champion, @history) }
 
 internal fn Gallery.new(take grid: Grid) -> Gallery<T> { Gallery { grid } }
 
@@ -57,8 +60,29 @@ pub fn Gallery.best(self) -> read Champion<T>? {
   @champions.value_at(try scores.find_max_by(score => score))
 }
 
+// Returns the ancestors of a cell's champion, each once and oldest first, and then the champion
+// itself. It's empty if the cell is.
+pub fn Gallery.ancestry(self, cell: Cell) -> List<Ancestor> {
+  claim if @champions.get(cell) is some(champion) {
+    history.is_ancestry(result, champion.id)
+      and every entry in result { identical(entry, @history.entries[entry.id]) }
+  } else {
+    result.is_empty()
+  }
+
+  champion = @champions.get(cell) else return []
+  @history.ancestry(champion.id)
+}
+
 // Makes a candidate the champion of its cell, unless one there is at least as good.
-internal fn Gallery.offer(edit self, take candidate: T, take rating: Rating) -> Outcome {
+internal fn Gallery.offer(
+  edit self,
+  take candidate: T,
+  take rating: Rating,
+  take origin: Origin,
+) -> Outcome {
+  proved require every parent in origin.parents { @has_had(parent) }
+
   spec before = old self
   spec rated = old rating
 
@@ -72,7 +96,9 @@ internal fn Gallery.offer(edit self, take candidate: T, take rating: Rating) -> 
     every cell: Cell {
       if @grid.holds(cell, rated.traits) {
         result == outcome_against(before.champions.get(cell)?.score, rated.score)
-          and if result.is_win { @champions[cell].is_of(old candidate, rated) }
+          and if result.is_win {
+            @champions[cell].is_of(old candidate, rated) and identical(@origin_at(cell), old origin)
+          }
       } else {
         identical(@champions.get(cell), before.champions.get(cell))
       }
@@ -87,7 +113,8 @@ internal fn Gallery.offer(edit self, take candidate: T, take rating: Rating) -> 
     some(_) => return :no_better
   }
 
-  @champions[cell] = Champion { candidate, score: rating.score, traits: rating.traits }
+  id = @history.add(origin, rating.score, rating.traits)
+  @champions[cell] = Champion { id, candidate, score: rating.score, traits: rating.traits }
   outcome
 }
 
@@ -106,10 +133,29 @@ fn check_rating(rating: Rating, grid: Grid) fails RatingError {
 // as it was or given way to one with a strictly higher score.
 pub spec fn Gallery.improves_on(self, earlier: Gallery<T>) -> Bool {
   identical(@grid, earlier.grid)
+    and @remembers(earlier)
     and @champions.size >= earlier.champions.size
     and every cell, was in earlier.champions {
       @champions.get(cell) is some(now) and (identical(now, was) or now.score > was.score)
     }
+}
+
+// Whether nothing in the earlier gallery's history has been lost or rewritten.
+pub spec fn Gallery.remembers(self, earlier: Gallery<T>) -> Bool {
+  @history.entries.size >= earlier.history.entries.size
+    and every id, entry in earlier.history.entries { identical(@history.entries[id], entry) }
+}
+
+pub spec fn Gallery.has_had(self, id: Id) -> Bool { id < @history.entries.size }
+
+spec fn Gallery.origin_at(self, cell: Cell) -> Origin {
+  @history.entries[@champions[cell].id].origin
+}
+
+spec fn is_recorded<T: Owned>(champion: Champion<T>, past: History) -> Bool {
+  past.entries.get(champion.id) is some(entry)
+    and identical(entry.score, champion.score)
+    and identical(entry.traits, champion.traits)
 }
 
 spec fn is_usable(rating: Rating, grid: Grid) -> Bool {

@@ -6,7 +6,7 @@ const nan = 0.0 / 0.0
 fn by_size() -> Gallery<Text> { Gallery.new(Grid.new([Axis.even("size", 0.0, 4.0, 4)])) }
 
 fn Gallery.enter(edit self, take candidate: T, score: F64, size: F64) -> Outcome {
-  @offer(candidate, Rating { score, traits: [size] })
+  @offer(candidate, Rating { score, traits: [size] }, Origin {})
 }
 
 test "a champion gives way only to a strictly better candidate" {
@@ -39,8 +39,23 @@ test "a faulty rating is refused" {
   var gallery = by_size()
   expect gallery.enter("a", nan, 1.0) fails :nan_score
   expect gallery.enter("a", 1.0, nan) fails :nan_trait("size")
-  expect gallery.offer("a", Rating { score: 1.0, traits: [1.0, 2.0] }) fails :wrong_trait_count(2)
+  two_traits = Rating { score: 1.0, traits: [1.0, 2.0] }
+  expect gallery.offer("a", two_traits, Origin {}) fails :wrong_trait_count(2)
   expect gallery.champions.is_empty()
+}
+
+test "an ancestor is remembered after it has been replaced" {
+  var gallery = by_size()
+  _ = gallery.enter("parent", 1.0, 0.5)
+  _ = gallery.enter("stranger", 1.0, 3.5)
+  origin = Origin { variation: "polish", parents: [0] }
+  expect gallery.offer("child", Rating { score: 2.0, traits: [0.7] }, origin) == :improved
+  expect gallery.ancestry([0]) == [
+    Ancestor { id: 0, origin: Origin {}, score: 1.0, traits: [0.5] },
+    Ancestor { id: 2, origin, score: 2.0, traits: [0.7] },
+  ]
+
+  expect gallery.ancestry([1]).is_empty()
 }
 
 // There are few values, so that entries often tie and share a cell. Some are off the grid.
@@ -51,7 +66,8 @@ test "each cell has the first of the best entries that fell in it" (entries: Lis
   grid = Grid.new([Axis.even("x", 0.0, 4.0, 2), Axis.new("y", [0.0, 1.0, 3.0])])
   var gallery = Gallery<Int>.new(grid)
   for i, entry in entries {
-    _ = gallery.offer(i, Rating { score: F64(entry.score), traits: [F64(entry.x), F64(entry.y)] })
+    rating = Rating { score: F64(entry.score), traits: [F64(entry.x), F64(entry.y)] }
+    _ = gallery.offer(i, rating, Origin {})
   }
 
   var expected = Map<Cell, Int>()
