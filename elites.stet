@@ -8,6 +8,8 @@ must only panic explicitly
 import ./gallery
 import ./grid
 import ./history
+import ./search
+import ./variation
 
 pub type Axis = grid.Axis
 pub type Cell = grid.Cell
@@ -23,3 +25,8 @@ pub type RatingError = gallery.RatingError
 pub type Ancestor = history.Ancestor
 pub type Id = history.Id
 pub type Origin = history.Origin
+
+pub type Search<T: Owned> = search.Search<T>
+pub type SearchError = search.SearchError
+pub type Variation<T: Owned> = variation.Variation<T>
+pub type Operator<T: Owned> = variation.Operator<T>

@@ -16,6 +16,7 @@ pub table Outcome | is_win: Bool {
   improved        | true  // It replaced a champion.
   no_better       | false
   off_grid        | false
+  unfit           | false  // It was given no rating.
 }
 
 // These are mistakes in the code that rated a candidate, and not faults of the candidate.

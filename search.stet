@@ -1,0 +1,85 @@
+// Breeds from a gallery's champions, and offers it the children.
+
+must only panic explicitly
+
+import random { Rng }
+
+import ./gallery { Gallery, Outcome, Rating, RatingError }
+import ./grid { Grid }
+import ./history { Origin }
+import ./variation { Variation }
+
+pub type SearchError = no_variations | repeated_variation(Text) | no_champions
+
+pub SearchError is Shown {
+  fn text(self) -> Text {
+    match self {
+      :no_variations => "a search needs at least one variation"
+      :repeated_variation(name) => "two variations are called {name}"
+      :no_champions => "there's nothing to breed from, since no seed has won a cell"
+    }
+  }
+}
+
+pub type Search<T: Owned> { pub readonly gallery: Gallery<T>, variations: List<Variation<T>> }
+  where variations.size >= 1
+  claim every pub method { @gallery.improves_on(old @gallery) }
+
+pub fn Search.new(take grid: Grid, take variations: List<Variation<T>>) -> Search<T>
+    fails SearchError {
+  if variations.is_empty() { fail :no_variations }
+  var names = Set<Text>()
+  for variation in variations {
+    if not names.add(variation.name) { fail :repeated_variation(variation.name) }
+  }
+
+  Search { gallery: Gallery.new(grid), variations }
+}
+
+// Offers a starting candidate. More can be added between runs.
+pub fn Search.seed<T: Owned, E>(
+  edit self,
+  take candidate: T,
+  rate: fn(T) -> Rating? fails E,
+) -> ignorable Outcome fails E | RatingError {
+  rating = rate(candidate) else return :unfit
+  @gallery.offer(candidate, rating, Origin {})
+}
+
+// Breeds this many children, one at a time, and keeps those that win a cell. `rate` returns none
+// for a candidate that's unfit to keep at any score. If it fails, the run stops with that failure,
+// and what was found so far is kept.
+pub fn Search.run<T: Owned, E>(
+  edit self,
+  children: Size,
+  edit rng: Rng,
+  rate: fn(T) -> Rating? fails E,
+) fails E | RatingError | SearchError {
+  if @gallery.champions.is_empty() { fail SearchError.no_champions }
+  for _ in 0..children {
+    invariant @gallery.improves_on(old @gallery)
+
+    chosen = rng.below(@variations.size)
+    (child, origin) = breed(@gallery, @variations[chosen], edit rng)
+    if rate(child) is some(rating) { _ = @gallery.offer(child, rating, origin) }
+  }
+}
+
+// Every champion is as likely a parent as any other, whatever its score, since a poor one may be
+// the only way into the cells around it.
+fn breed<T: Owned>(gallery: Gallery<T>, variation: Variation<T>, edit rng: Rng) -> (T, Origin) {
+  require not gallery.champions.is_empty()
+
+  first = gallery.champions.value_at(rng.below(gallery.champions.size))
+  match variation.operator {
+    :mutation(vary) => {
+      origin = Origin { variation: variation.name, parents: [first.id] }
+      (vary(first.candidate, edit rng), origin)
+    }
+    :crossover(vary) => {
+      second = gallery.champions.value_at(rng.below(gallery.champions.size))
+      origin = Origin { variation: variation.name, parents: [first.id, second.id] }
+      (vary(first.candidate, second.candidate, edit rng), origin)
+    }
+  }
+}

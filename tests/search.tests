@@ -1,0 +1,89 @@
+import random { Rng }
+
+import elites { Ancestor, Axis, Grid, Id, Rating, Search, Variation }
+
+import ./bits { champions_in_order, flip, grid_of, rate, seeded_search }
+
+test "a search finds the best of every kind" {
+  var search = seeded_search(), rng = random.new(each(0..5))
+  search.run(3000, edit rng, rate)
+  expect search.gallery.coverage() == 1.0
+  expect champions_in_order(search) == [0x00, 0x80, 0xc0, 0xe0, 0xf0, 0xf8, 0xfc, 0xfe, 0xff]
+}
+
+test "the same random numbers give the same search, however it's split into runs" (seed: Int) {
+  var whole = seeded_search(), whole_rng = random.new(seed)
+  whole.run(50, edit whole_rng, rate)
+
+  var split = seeded_search(), split_rng = random.new(seed)
+  for children in [20, 0, 30] { split.run(children, edit split_rng, rate) }
+  expect split.gallery.champions == whole.gallery.champions
+}
+
+test "an unfit candidate is never kept" {
+  var search = seeded_search(), rng = random.new(1)
+  expect search.seed(0xff, _ => none) == :unfit
+  search.run(3000, edit rng, byte => if byte < 8 { rate(byte) } else { none })
+  expect champions_in_order(search) == [0, 4, 6, 7]
+}
+
+test "a search needs variations with different names" {
+  expect Search<u8>.new(grid_of(9), []) fails :no_variations
+  twice = Variation.mutation("flip", flip)
+  expect Search<u8>.new(grid_of(9), [twice, twice]) fails :repeated_variation("flip")
+}
+
+test "a run needs a champion to breed from" {
+  var search = Search<u8>.new(grid_of(9), [Variation.mutation("flip", flip)]), rng = random.new(1)
+  expect search.seed(0, _ => Rating { score: 1.0, traits: [99.0] }) == :off_grid
+  expect search.run(1, edit rng, rate) fails :no_champions
+}
+
+test "a faulty rating stops a run" {
+  var search = seeded_search(), rng = random.new(1)
+  expect search.run(9, edit rng, _ => Rating { score: 0.0 / 0.0, traits: [1.0] }) fails :nan_score
+  expect champions_in_order(search) == [0]
+}
+
+data OutOfTime {}
+
+test "a failure stops a run, and keeps what it had found" {
+  var stopped = seeded_search(), rng = random.new(1), rated = 0
+  expect stopped.run(1000, edit rng, byte => {
+    if rated == 40 { fail OutOfTime {} }
+    rated += 1
+    rate(byte)
+  }) fails OutOfTime {}
+
+  var finished = seeded_search(), same_rng = random.new(1)
+  finished.run(40, edit same_rng, rate)
+  expect stopped.gallery.champions.size > 1
+  expect stopped.gallery.champions == finished.gallery.champions
+}
+
+// Each of these candidates spells out how it was made, so its ancestry can be checked against it.
+
+fn wrap(parent: Text, edit _rng: Rng) -> Text { "wrap({parent})" }
+
+fn pair(first: Text, second: Text, edit _rng: Rng) -> Text { "pair({first},{second})" }
+
+fn spelled_out(ancestry: [Ancestor], id: Id) -> Text {
+  ancestor = ancestry.first_where(it => it.id == id) else panic("an ancestor is missing")
+  variation = ancestor.origin.variation else return "seed"
+  "{variation}({ancestor.origin.parents.map(parent => spelled_out(ancestry, parent)).join(",")})"
+}
+
+fn rate_by_length(text: Text) -> Rating {
+  Rating { score: F64(text.size), traits: [F64(text.size % 5)] }
+}
+
+test "an ancestry says how its champion was really made" (seed: Int) {
+  grid = Grid.new([Axis.even("remainder", 0.0, 5.0, 5)])
+  variations = [Variation.mutation("wrap", wrap), Variation.crossover("pair", pair)]
+  var search = Search<Text>.new(grid, variations), rng = random.new(seed)
+  search.seed("seed", rate_by_length)
+  search.run(20, edit rng, rate_by_length)
+  for cell, champion in search.gallery.champions {
+    expect spelled_out(search.gallery.ancestry(cell), champion.id) == champion.candidate
+  }
+}
