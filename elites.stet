@@ -8,6 +8,7 @@ must only panic explicitly
 import ./gallery
 import ./grid
 import ./history
+import ./payoff
 import ./search
 import ./variation
 
@@ -30,3 +31,9 @@ pub type Search<T: Owned> = search.Search<T>
 pub type SearchError = search.SearchError
 pub type Variation<T: Owned> = variation.Variation<T>
 pub type Operator<T: Owned> = variation.Operator<T>
+
+pub type Favoring = payoff.Favoring
+pub type Memory = payoff.Memory
+pub type Payoff = payoff.Payoff
+pub type Share = payoff.Share
+pub type Standing = search.Standing

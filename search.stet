@@ -7,6 +7,7 @@ import random { Rng }
 import ./gallery { Gallery, Outcome, Rating, RatingError }
 import ./grid { Grid }
 import ./history { Origin }
+import ./payoff { Favoring, Payoff }
 import ./variation { Variation }
 
 pub type SearchError = no_variations | repeated_variation(Text) | no_champions
@@ -21,19 +22,30 @@ pub SearchError is Shown {
   }
 }
 
-pub type Search<T: Owned> { pub readonly gallery: Gallery<T>, variations: List<Variation<T>> }
-  where variations.size >= 1
+// How a variation has done, and its chance of being the next one that's tried.
+pub data Standing { name: Text, payoff: Payoff, chance: F64 }
+
+pub type Search<T: Owned> {
+  pub readonly gallery: Gallery<T>,
+  variations: List<Variation<T>>,
+  payoffs: List<Payoff>,
+  favoring: Favoring,
+} where payoffs.size == variations.size >= 1
   claim every pub method { @gallery.improves_on(old @gallery) }
 
-pub fn Search.new(take grid: Grid, take variations: List<Variation<T>>) -> Search<T>
-    fails SearchError {
+pub fn Search.new(
+  take grid: Grid,
+  take variations: List<Variation<T>>,
+  favoring: Favoring = Favoring {},
+) -> Search<T> fails SearchError {
   if variations.is_empty() { fail :no_variations }
   var names = Set<Text>()
   for variation in variations {
     if not names.add(variation.name) { fail :repeated_variation(variation.name) }
   }
 
-  Search { gallery: Gallery.new(grid), variations }
+  payoffs = List.filled(variations.size, Payoff {})
+  Search { gallery: Gallery.new(grid), variations, payoffs, favoring }
 }
 
 // Offers a starting candidate. More can be added between runs.
@@ -59,10 +71,25 @@ pub fn Search.run<T: Owned, E>(
   for _ in 0..children {
     invariant @gallery.improves_on(old @gallery)
 
-    chosen = rng.below(@variations.size)
+    chosen = payoff.pick(@payoffs, @favoring.exploration, edit rng)
     (child, origin) = breed(@gallery, @variations[chosen], edit rng)
-    if rate(child) is some(rating) { _ = @gallery.offer(child, rating, origin) }
+    outcome = match rate(child) {
+      some(rating) => @gallery.offer(child, rating, origin)
+      none => Outcome.unfit
+    }
+
+    @payoffs[chosen].record(outcome, @favoring.memory)
   }
+}
+
+// Returns a standing for each variation, in the order that they were given.
+pub fn Search.standings(self) -> List<Standing> {
+  chances = payoff.chances(@payoffs, @favoring.exploration)
+  List.filled_by(@variations.size, i => Standing {
+    name: @variations[i].name,
+    payoff: @payoffs[i],
+    chance: chances[i],
+  })
 }
 
 // Every champion is as likely a parent as any other, whatever its score, since a poor one may be

@@ -1,0 +1,66 @@
+// Tracks how well each variation has been paying off, and picks the next one to try.
+
+must only panic explicitly
+
+import random { Rng }
+
+import ./gallery { Outcome }
+
+pub type Share = F64 where 0.0 <= it <= 1.0
+pub type Memory = Int where it >= 1
+
+pub data Favoring {
+  // A variation is judged by about this many of its latest tries.
+  memory: Memory = 200,
+
+  // This share of the tries is spread evenly, so that a variation that starts to pay off late is
+  // still noticed. At 1, no variation is favored.
+  exploration: Share = 0.2,
+}
+
+// What has become of one variation's children.
+pub data Payoff {
+  tries: Int = 0,
+  wins: Int = 0,
+  off_grid: Int = 0,
+  unfit: Int = 0,
+
+  // The share of its recent tries that won a cell. It starts as if one try had been made and had
+  // won, so that a first miss doesn't write the variation off.
+  recent_win_rate: F64 = 1.0,
+}
+
+internal fn Payoff.record(edit self, outcome: Outcome, memory: Memory) {
+  @tries += 1
+  match outcome {
+    :discovered | :improved => @wins += 1
+    :off_grid => @off_grid += 1
+    :unfit => @unfit += 1
+    :no_better => {}
+  }
+
+  // This is a plain mean until the memory is full, and after that older tries fade.
+  reward = if outcome.is_win { 1.0 } else { 0.0 }
+  @recent_win_rate += (reward - @recent_win_rate) / min(F64(@tries) + 1.0, F64(memory))
+}
+
+// Returns each variation's chance of being tried next. Apart from the share that's spread evenly,
+// those are in proportion to the recent win rates.
+pub fn chances(payoffs: [Payoff], exploration: Share) -> List<F64> {
+  claim result.size == payoffs.size
+
+  even = 1.0 / F64(payoffs.size)
+  var total = 0.0
+  for payoff in payoffs { total += payoff.recent_win_rate }
+  payoffs.map(payoff => {
+    earned = if total > 0.0 { payoff.recent_win_rate / total } else { even }
+    exploration * even + (1.0 - exploration) * earned
+  })
+}
+
+// Returns the position of the variation to try next.
+pub fn pick(payoffs: [Payoff], exploration: Share, edit rng: Rng) -> Int {
+  claim 0 <= result < payoffs.size
+
+  rng.weighted(chances(payoffs, exploration)) else panic("the chances add up to 1")
+}

@@ -1,0 +1,48 @@
+import random { Rng }
+
+import elites { Favoring, Grid, Rating, Search, Variation }
+
+fn step(number: Int, edit _rng: Rng, change: Int) -> Int { number + change }
+
+// It has one cell, so only the variation that leads toward a higher score can win.
+fn climber(favoring: Favoring) -> Search<Int> {
+  variations = [Variation.mutation("up", step(_, _, 1)), Variation.mutation("down", step(_, _, -1))]
+  var search = Search<Int>.new(Grid.new([]), variations, favoring)
+  search.seed(0, higher_is_better)
+  search
+}
+
+fn higher_is_better(number: Int) -> Rating { Rating { score: F64(number), traits: [] } }
+
+test "a variation that pays off gets most of the tries, and the other still gets some" {
+  var search = climber(Favoring {}), rng = random.new(each(0..5))
+  search.run(2000, edit rng, higher_is_better)
+  [up, down] = search.standings() else panic("there are two variations")
+  expect up.name == "up" and up.payoff.tries + down.payoff.tries == 2000
+  expect up.payoff.wins == up.payoff.tries and down.payoff.wins == 0
+  expect search.gallery.best()?.candidate == up.payoff.wins
+
+  // Half of the exploration's fifth is 200 tries.
+  expect 150 < down.payoff.tries < 300
+  expect 0.89 < up.chance < 0.9
+}
+
+test "the favor moves when another variation starts to pay off" {
+  var search = climber(Favoring {}), rng = random.new(each(0..5))
+  search.run(5000, edit rng, higher_is_better)
+  search.run(2000, edit rng, number => Rating { score: F64(1_000_000 - number), traits: [] })
+  expect search.standings()[1].chance > 0.85
+}
+
+test "with full exploration, no variation is favored" {
+  var search = climber(Favoring { exploration: 1.0 }), rng = random.new(each(0..5))
+  search.run(2000, edit rng, higher_is_better)
+  expect search.standings().all(it => it.chance == 0.5 and 900 < it.payoff.tries < 1100)
+}
+
+test "children that are unfit are counted, and seeds aren't" {
+  var search = climber(Favoring {}), rng = random.new(1)
+  expect search.standings().all(it => it.payoff.tries == 0 and it.chance == 0.5)
+  search.run(30, edit rng, _ => none)
+  expect search.standings().sum(it => it.payoff.unfit) == 30
+}
