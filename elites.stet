@@ -19,6 +19,7 @@ pub type GridError = grid.GridError
 
 pub type Champion<T: Owned> = gallery.Champion<T>
 pub type Gallery<T: Owned> = gallery.Gallery<T>
+pub type NotAMerge = gallery.NotAMerge
 pub type Outcome = gallery.Outcome
 pub type Rating = gallery.Rating
 pub type RatingError = gallery.RatingError

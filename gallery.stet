@@ -32,6 +32,15 @@ pub RatingError is Shown {
   }
 }
 
+// The grid for a merge would have split a cell or left one out.
+pub data NotAMerge {}
+
+pub NotAMerge is Shown {
+  fn text(self) -> Text {
+    "to merge cells, a grid needs the same axes with the same ends, and no new edges"
+  }
+}
+
 pub type Gallery<T: Owned> {
   pub readonly grid: Grid,
   pub readonly champions: Map<Cell, Champion<T>> = Map(),
@@ -119,6 +128,42 @@ internal fn Gallery.offer(
   outcome
 }
 
+// Moves to a coarser grid, where each cell gets the best champion of the cells that it's made of.
+internal fn Gallery.merge_cells(edit self, take coarser: Grid) fails NotAMerge {
+  claim succeeds == (old coarser).is_merge_of(old @grid)
+  claim if fails { identical(self, old self) }
+  claim if succeeds { identical(@grid, old coarser) and @keeps_best_of(old self) }
+
+  if not coarser.is_merge_of(@grid) { fail NotAMerge {} }
+  entries = replace(edit @champions, Map()).into_list()
+  spec before = entries
+  var merged = Map<Cell, Champion<T>>()
+  for at, (_, champion) in take entries {
+    invariant every cell, kept in merged { coarser.holds(cell, kept.traits) }
+    invariant every _, kept in merged {
+      any entry in before { identical(entry.1, kept) }
+    }
+
+    invariant every entry in before[..at] {
+      any cell, kept in merged {
+        coarser.holds(cell, entry.1.traits) and kept.is_no_worse_than(entry.1)
+      }
+    }
+
+    cell = coarser.cell_of(champion.traits) else panic("a merge leaves no cell out")
+    if merged.get(cell) is some(rival) and not champion.outranks(rival) { continue }
+    merged[cell] = champion
+  }
+
+  @champions = merged
+  @grid = coarser
+}
+
+// The older champion wins a tie, as it would have if the two had always shared a cell.
+fn Champion.outranks(self, rival: Champion<T>) -> Bool {
+  @score > rival.score or (@score == rival.score and @id < rival.id)
+}
+
 // A champion whose score is NaN could never be beaten, so it would hold its cell for good.
 fn check_rating(rating: Rating, grid: Grid) fails RatingError {
   if rating.score.is_nan() { fail :nan_score }
@@ -139,6 +184,22 @@ pub spec fn Gallery.improves_on(self, earlier: Gallery<T>) -> Bool {
     and every cell, was in earlier.champions {
       @champions.get(cell) is some(now) and (identical(now, was) or now.score > was.score)
     }
+}
+
+// Whether every champion was one before, and each earlier champion's traits now select a cell whose
+// champion is no worse.
+pub spec fn Gallery.keeps_best_of(self, earlier: Gallery<T>) -> Bool {
+  identical(@history, earlier.history)
+    and (every _, now in @champions {
+      any _, was in earlier.champions { identical(now, was) }
+    })
+    and every _, was in earlier.champions {
+      any cell, now in @champions { @grid.holds(cell, was.traits) and now.is_no_worse_than(was) }
+    }
+}
+
+spec fn Champion.is_no_worse_than(self, other: Champion<T>) -> Bool {
+  @score >= other.score and if @score == other.score { @id <= other.id }
 }
 
 // Whether nothing in the earlier gallery's history has been lost or rewritten.

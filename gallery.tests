@@ -62,14 +62,24 @@ test "an ancestor is remembered after it has been replaced" {
 type Few = Int where -1 <= it <= 4
 data Entry { score: Few, x: Few, y: Few }
 
-test "each cell has the first of the best entries that fell in it" (entries: List<Entry>) {
-  grid = Grid.new([Axis.even("x", 0.0, 4.0, 2), Axis.new("y", [0.0, 1.0, 3.0])])
+// Each candidate is its entry's position.
+fn gallery_of(grid: Grid, entries: [Entry]) -> Gallery<Int> {
   var gallery = Gallery<Int>.new(grid)
   for i, entry in entries {
     rating = Rating { score: F64(entry.score), traits: [F64(entry.x), F64(entry.y)] }
     _ = gallery.offer(i, rating, Origin {})
   }
 
+  gallery
+}
+
+fn winners(gallery: Gallery<Int>) -> Map<Cell, Int> {
+  Map.of_pairs(gallery.champions.map((cell, champion) => (cell, champion.candidate)))
+}
+
+test "each cell has the first of the best entries that fell in it" (entries: List<Entry>) {
+  grid = Grid.new([Axis.even("x", 0.0, 4.0, 2), Axis.new("y", [0.0, 1.0, 3.0])])
+  gallery = gallery_of(grid, entries)
   var expected = Map<Cell, Int>()
   for i, entry in entries {
     if entry.x < 0 or entry.y < 0 or entry.y > 3 { continue }
@@ -77,6 +87,23 @@ test "each cell has the first of the best entries that fell in it" (entries: Lis
     if entry.score > entries[expected.get_or_insert(cell, i)].score { expected[cell] = i }
   }
 
-  expect Map.of_pairs(gallery.champions.map((cell, it) => (cell, it.candidate))) == expected
+  expect winners(gallery) == expected
   expect gallery.coverage() == F64(expected.size) / 4.0
+}
+
+test "the older champion wins a tie in a merge" {
+  var gallery = by_size()
+  _ = gallery.enter("first in its cell", 1.0, 0.5)
+  _ = gallery.enter("older", 5.0, 1.5)
+  _ = gallery.enter("newer", 5.0, 0.5)
+  gallery.merge_cells(Grid.new([Axis.even("size", 0.0, 4.0, 2)]))
+  expect gallery.champions.size == 1 and gallery.champion_for([0.5])?.candidate == "older"
+}
+
+test "merging gives what the coarser grid would have had from the start" (entries: List<Entry>) {
+  finer = Grid.new([Axis.even("x", 0.0, 4.0, 4), Axis.even("y", 0.0, 3.0, 3)])
+  coarser = Grid.new([Axis.even("x", 0.0, 4.0, 2), Axis.new("y", [0.0, 1.0, 3.0])])
+  var gallery = gallery_of(finer, entries)
+  gallery.merge_cells(coarser)
+  expect winners(gallery) == winners(gallery_of(coarser, entries))
 }

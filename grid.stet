@@ -66,6 +66,21 @@ pub fn Axis.range_of(self, value: F64) -> Int? {
   @edges[1..@edges.size - 1].partition_point(edge => edge <= value)
 }
 
+// Whether this is the same trait over the same span, with no edge that the finer axis lacks.
+fn Axis.is_merge_of(self, finer: Axis) -> Bool {
+  @name == finer.name
+    and @edges[0] == finer.edges[0]
+    and @edges[@edges.size - 1] == finer.edges[finer.edges.size - 1]
+    and @edges.all(edge => finer.has_edge(edge))
+}
+
+// This is a binary search, since an axis may have very many edges.
+fn Axis.has_edge(self, value: F64) -> Bool {
+  claim result == any edge in @edges { edge == value }
+
+  @range_of(value) is some(range) and (@edges[range] == value or @edges[range + 1] == value)
+}
+
 // It has a cell for each combination of its axes' ranges.
 pub type Grid { pub readonly axes: List<Axis> }
 
@@ -98,6 +113,27 @@ pub fn Grid.cell_count(self) -> Int? {
   var count = 1
   for axis in @axes { count = try count.checked_mul(axis.range_count()) }
   count
+}
+
+// Whether each of this grid's cells is made of whole cells of the finer one, with none left over.
+pub fn Grid.is_merge_of(self, finer: Grid) -> Bool {
+  @axes.size == finer.axes.size and every i, axis in @axes { axis.is_merge_of(finer.axes[i]) }
+}
+
+// Traits that shared a cell before a merge still have a cell after it, and still share it.
+pub proof fn merging_splits_no_cell(
+  coarser: Grid,
+  finer: Grid,
+  cell: Cell,
+  a: List<F64>,
+  b: List<F64>,
+) {
+  require coarser.is_merge_of(finer), finer.holds(cell, a), finer.holds(cell, b)
+
+  claim coarser.covers(a)
+  claim every merged: Cell {
+    if coarser.holds(merged, a) { coarser.holds(merged, b) }
+  }
 }
 
 // The claims are written in these terms.

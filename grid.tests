@@ -56,3 +56,23 @@ test "two axes can't share a name" {
   axis = Axis.even("size", 0.0, 1.0, 2)
   expect Grid.new([axis, axis]) fails :repeated_axis("size")
 }
+
+test "an even grid merges into one whose ranges are a whole number of times as wide" {
+  (low, high) = each((0.0, 1.0), (0.1, 0.7), (-3.3, 1e9))
+  finer = Grid.new([Axis.even("size", low, high, 30)])
+  for ranges in 1..=60 {
+    coarser = Grid.new([Axis.even("size", low, high, ranges)])
+    expect coarser.is_merge_of(finer) == (30 % ranges == 0)
+  }
+}
+
+test "a merge keeps each axis and its ends" {
+  size = Axis.new("size", [0.0, 1.0, 2.0, 3.0])
+  tilt = Axis.new("tilt", [0.0, 1.0, 2.0, 3.0])
+  finer = Grid.new([size, tilt])
+  expect Grid.new([size, Axis.new("tilt", [0.0, 2.0, 3.0])]).is_merge_of(finer)
+  expect not Grid.new([size, Axis.new("tilt", [0.0, 2.0])]).is_merge_of(finer)
+  expect not Grid.new([size, Axis.new("tilt", [1.0, 3.0])]).is_merge_of(finer)
+  expect not Grid.new([tilt, size]).is_merge_of(finer)
+  expect not Grid.new([size]).is_merge_of(finer)
+}

@@ -2,7 +2,7 @@
 // The package's users can't import it.
 import random { Rng }
 
-import ./elites { Outcome, Rating, Search }
+import ./elites { Grid, Outcome, Rating, Search }
 
 // It lets the proofs cover any rating at all, and a judge that fails.
 pub port Judge {
@@ -18,3 +18,5 @@ pub fn seed_text(edit search: Search<Text>, candidate: Str) -> Outcome {
 pub fn run_text(edit search: Search<Text>, children: Size, edit rng: Rng) {
   search.run(children, edit rng, text => Judge.rate(text))
 }
+
+pub fn merge_text(edit search: Search<Text>, coarser: Grid) { search.merge_cells(coarser) }

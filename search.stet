@@ -4,7 +4,7 @@ must only panic explicitly
 
 import random { Rng }
 
-import ./gallery { Gallery, Outcome, Rating, RatingError }
+import ./gallery { Gallery, NotAMerge, Outcome, Rating, RatingError }
 import ./grid { Grid }
 import ./history { Origin }
 import ./payoff { Favoring, Payoff }
@@ -31,7 +31,7 @@ pub type Search<T: Owned> {
   payoffs: List<Payoff>,
   favoring: Favoring,
 } where payoffs.size == variations.size >= 1
-  claim every pub method { @gallery.improves_on(old @gallery) }
+  claim every pub method except [merge_cells] { @gallery.improves_on(old @gallery) }
 
 pub fn Search.new(
   take grid: Grid,
@@ -80,6 +80,18 @@ pub fn Search.run<T: Owned, E>(
 
     @payoffs[chosen].record(outcome, @favoring.memory)
   }
+}
+
+// Moves to a coarser grid, where each cell keeps the best champion of the cells that it's made of.
+// The search can carry on from there.
+pub fn Search.merge_cells(edit self, take coarser: Grid) fails NotAMerge {
+  claim succeeds == (old coarser).is_merge_of(old @gallery.grid)
+  claim if fails { identical(@gallery, old @gallery) }
+  claim if succeeds {
+    identical(@gallery.grid, old coarser) and @gallery.keeps_best_of(old @gallery)
+  }
+
+  @gallery.merge_cells(coarser)
 }
 
 // Returns a standing for each variation, in the order that they were given.
