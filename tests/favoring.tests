@@ -46,3 +46,20 @@ test "children that are unfit are counted, and seeds aren't" {
   search.run(30, edit rng, _ => none)
   expect search.standings().sum(it => it.payoff.unfit) == 30
 }
+
+fn gamble(number: Int, edit rng: Rng, odds: F64) -> Int {
+  if rng.chance(odds) { number + 1 } else { number }
+}
+
+// Late in a search, hundreds of tries may pass between one win and the next.
+test "the better variation is favored even when wins are rare" {
+  variations = [
+    Variation.mutation("seldom", gamble(_, _, 0.002)),
+    Variation.mutation("hardly ever", gamble(_, _, 0.0004)),
+  ]
+
+  var search = Search<Int>.new(Grid.new([]), variations), rng = random.new(each(0..3))
+  search.seed(0, higher_is_better)
+  search.run(50_000, edit rng, higher_is_better)
+  expect search.standings()[0].payoff.tries > 35_000
+}
