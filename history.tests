@@ -1,4 +1,6 @@
 fn history_of(parents_of: [List<Id>]) -> History {
+  require every id, parents in parents_of { parents.all(parent => parent < id) }
+
   var history = History.new()
   for parents in parents_of { _ = history.add(Origin { parents }, 0.0, []) }
   history
