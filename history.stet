@@ -29,10 +29,11 @@ pub fn History.add(edit self, take origin: Origin, score: F64, take traits: List
 
 // Returns a champion's ancestors, each once and oldest first, and then the champion itself.
 pub fn History.ancestry(self, id: Id) -> List<Ancestor> {
-  require id < @entries.size
+  proved require id < @entries.size
 
   claim every entry in result { identical(entry, @entries[entry.id]) }
   claim is_ancestry(result, id)
+  claim terminates
 
   family = @family_of(id)
   spec found = family
@@ -67,11 +68,13 @@ fn History.family_of(self, id: Id) -> List<Id> {
 
   var family: List<Id> = [id], seen = Set.of([id]), done = 0
   while done < family.size {
+    decreases id + 1 - done
     invariant 0 <= done <= family.size
     invariant family.has(id) and is_distinct(family) and every member in family { member <= id }
     invariant every member: Id { seen.has(member) == family.has(member) }
     invariant @is_closed(family, done) and @leads_to(family, id)
 
+    proof pigeonhole_in_range(family, member => member, 0, id + 1)
     child = family[done]
     parents = @entries[child].origin.parents
     for at, parent in parents {

@@ -2,7 +2,7 @@
 // The package's users can't import it.
 import random { Rng }
 
-import ./elites { Grid, Outcome, Rating, Search }
+import ./elites { Ancestor, Cell, Grid, Outcome, Rating, Search }
 
 // It lets the proofs cover any rating at all, and a judge that fails.
 pub port Judge {
@@ -20,3 +20,7 @@ pub fn run_text(edit search: Search<Text>, children: Size, edit rng: Rng) {
 }
 
 pub fn merge_text(edit search: Search<Text>, coarser: Grid) { search.merge_cells(coarser) }
+
+pub fn ancestry_of_text(search: Search<Text>, cell: Cell) -> List<Ancestor> {
+  search.gallery.ancestry(cell)
+}
