@@ -16,3 +16,15 @@
 5. Merging cells keeps the best of their champions.
 6. A champion's ancestry is complete and true, even after its ancestors have been replaced.
 7. Variations that have been paying off are tried more often.
+
+## Other rules
+- In a merge, a tie goes to the older champion, as if the two had always shared a cell.
+- A score or trait that's NaN, or the wrong number of traits, fails the call. An infinite score is
+  allowed.
+- A run fails if no seed has won a cell.
+- Every champion is equally likely to be a parent, whatever its score. A crossover may draw the same
+  one twice.
+- The same seeds, variations, ratings and random numbers give the same search, however it's split
+  into runs.
+- A grid's axes need different names, and so do a search's variations.
+- Seeds don't count toward any variation's standing, and a merge leaves the standings alone.
