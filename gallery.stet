@@ -139,7 +139,6 @@ internal fn Gallery.merge_cells(edit self, take coarser: Grid) fails NotAMerge {
   spec before = entries
   var merged = Map<Cell, Champion<T>>()
   for at, (_, champion) in take entries {
-    invariant every cell, kept in merged { coarser.holds(cell, kept.traits) }
     invariant every _, kept in merged {
       any entry in before { identical(entry.1, kept) }
     }

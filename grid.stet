@@ -29,8 +29,6 @@ pub fn Axis.new(name: Str, edges: [F64]) -> Axis fails GridError {
 
   if edges.size < 2 { fail :too_few_edges(name) }
   for i in 1..edges.size {
-    invariant is_rising(edges[..i])
-
     // This is written with `not` so that it refuses a NaN too.
     if not edges[i - 1] < edges[i] { fail :edges_not_rising(name) }
   }

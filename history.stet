@@ -38,6 +38,8 @@ pub fn History.ancestry(self, id: Id) -> List<Ancestor> {
   family = @family_of(id)
   spec found = family
   in_order = family.sorted()
+
+  // Sorting keeps the same members, so what's known of the family carries over.
   prove every member in found { in_order.has(member) }
   prove every member in in_order { found.has(member) }
   proof permutation_distinct(found, in_order, member => member)

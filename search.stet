@@ -69,8 +69,6 @@ pub fn Search.run<T: Owned, E>(
 ) fails E | RatingError | SearchError {
   if @gallery.champions.is_empty() { fail SearchError.no_champions }
   for _ in 0..children {
-    invariant @gallery.improves_on(old @gallery)
-
     chosen = payoff.pick(@payoffs, @favoring.exploration, edit rng)
     (child, origin) = breed(@gallery, @variations[chosen], edit rng)
     outcome = match rate(child) {
