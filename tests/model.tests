@@ -1,0 +1,258 @@
+// Checks a search against a plain list of its winners, after each of the calls that a user can
+// make. The model doesn't draw random numbers. It's told which children were bred, and checks that
+// each could have been.
+import random { Rng }
+
+import elites {
+  Ancestor, Axis, Favoring, Grid, Id, NotAMerge, Origin, Outcome, Rating, Search, SearchError,
+  Variation,
+}
+
+// A candidate says how it was really made, and has a tag that tells it from any other.
+data Tagged { tag: u64, variation: Text? = none, parents: List<u64> = [] }
+
+fn mutate(parent: Tagged, edit rng: Rng, name: Text) -> Tagged {
+  Tagged { tag: rng.next(), variation: name, parents: [parent.tag] }
+}
+
+fn cross(first: Tagged, second: Tagged, edit rng: Rng) -> Tagged {
+  Tagged { tag: rng.next(), variation: "cross", parents: [first.tag, second.tag] }
+}
+
+const names: List<Text> = ["nudge", "cross", "shove"]
+
+fn variations() -> List<Variation<Tagged>> {
+  [
+    Variation.mutation("nudge", mutate(_, _, "nudge")),
+    Variation.crossover("cross", cross),
+    Variation.mutation("shove", mutate(_, _, "shove")),
+  ]
+}
+
+// There are few scores, so that they often tie.
+table Score | value: F64 {
+  lowest    | -F64.infinity()
+  costly    | -7.5
+  cheap     | -1.0
+  zero      | 0.0
+  barely    | 1e-300
+  good      | 3.0
+  highest   | F64.infinity()
+}
+
+// The grid goes from 0 to 4, so the first and last of these are off it.
+type Place = Int where -1 <= it <= 5
+
+// The grid starts with four ranges, so three is never a merge.
+type Ranges = Int where 1 <= it <= 4
+
+data Mark { score: Score, place: Place }
+
+// A mark of none is an unfit candidate. A run breeds a child for each of its marks, and a failed
+// one goes on to breed one more, which can't be rated.
+type Step = seed(Mark?) | run(List<Mark?>) | failed_run(List<Mark?>) | merge(Ranges)
+
+data GaveUp {}
+
+fn grid_of(ranges: Ranges) -> Grid { Grid.new([Axis.even("place", 0.0, 4.0, ranges)]) }
+
+fn rating_of(mark: Mark?) -> Rating? {
+  mark.map(it => Rating { score: it.score.value, traits: [F64(it.place)] })
+}
+
+data Winner { candidate: Tagged, mark: Mark }
+
+// A winner's position is its id, and it stays in the list after it has been replaced.
+type Model { ranges: Ranges = 4, winners: List<Winner> = [], tries: List<(Text, Outcome)> = [] }
+
+fn Model.range_of(self, place: Place) -> Int { min(place * @ranges / 4, @ranges - 1) }
+
+// A champion is the oldest of the best winners in its range.
+fn Model.champion_of(self, range: Int) -> Id? {
+  var best: Id? = none
+  for id, winner in @winners {
+    if @range_of(winner.mark.place) != range { continue }
+    if best is some(held) and @winners[held].mark.score.value >= winner.mark.score.value {
+      continue
+    }
+
+    best = id
+  }
+
+  best
+}
+
+fn Model.champions(self) -> List<Id> {
+  List.filled_by(@ranges, range => range).filter_map(range => @champion_of(range))
+}
+
+fn Model.offer(edit self, candidate: Tagged, given: Mark?) -> Outcome {
+  mark = given else return :unfit
+  if not 0 <= mark.place <= 4 { return :off_grid }
+  rival = @champion_of(@range_of(mark.place))
+  if rival is some(id) and @winners[id].mark.score.value >= mark.score.value { return :no_better }
+  @winners.push(Winner { candidate, mark })
+  if rival is none { :discovered } else { :improved }
+}
+
+fn Model.id_of(self, tag: u64) -> Id {
+  @winners.find_where(it => it.candidate.tag == tag) else panic("only winners breed")
+}
+
+fn Model.family_of(self, id: Id) -> Set<Id> {
+  var family = Set.of([id])
+  for older in reverse 0..=id {
+    if not family.has(older) { continue }
+    for tag in @winners[older].candidate.parents { family.add(@id_of(tag)) }
+  }
+
+  family
+}
+
+fn Model.ancestry(self, id: Id) -> List<Ancestor> {
+  @family_of(id).keys().sorted().map(member => {
+    Winner { candidate, mark } = @winners[member]
+    parents = candidate.parents.map(tag => @id_of(tag))
+    origin = Origin { variation: candidate.variation, parents }
+    Ancestor { id: member, origin, score: mark.score.value, traits: [F64(mark.place)] }
+  })
+}
+
+fn Model.outcomes_of(self, name: Str) -> List<Outcome> {
+  @tries.filter(it => it.0 == name).map(it => it.1)
+}
+
+// The tries that first fill the memory count alike, with one imagined win before them. Each later
+// one takes its share from all that came before.
+fn win_rate(outcomes: [Outcome], memory: Int) -> F64 {
+  rewards = [1.0] + outcomes.map(it => if it is :discovered | :improved { 1.0 } else { 0.0 })
+  first = min(memory, rewards.size)
+  var rate = 0.0
+  for reward in rewards[..first] { rate += reward / F64(first) }
+  for reward in rewards[first..] { rate = (rate * F64(memory - 1) + reward) / F64(memory) }
+  rate
+}
+
+fn expect_same_map(search: Search<Tagged>, model: Model) {
+  gallery = search.gallery
+  champions = model.champions()
+  expect gallery.grid.axes[0].edges == grid_of(model.ranges).axes[0].edges
+  expect gallery.champions.size == champions.size
+  expect gallery.coverage() == F64(champions.size) / F64(model.ranges)
+  expect gallery.best()?.score == model.winners.map(it => it.mark.score.value).max_by(it => it)
+  for id in champions {
+    Winner { candidate, mark } = model.winners[id]
+    cell: List<Int> = [model.range_of(mark.place)]
+    champion = gallery.champions[cell]
+    expect champion.id == id and champion.candidate == candidate
+    expect champion.score == mark.score.value and champion.traits == [F64(mark.place)]
+    expect gallery.champion_for(champion.traits)?.id == id
+    expect gallery.ancestry(cell) == model.ancestry(id)
+  }
+}
+
+fn expect_same_standings(search: Search<Tagged>, model: Model, favoring: Favoring) {
+  standings = search.standings()
+  expect standings.map(it => it.name) == names
+  rates = names.map(name => win_rate(model.outcomes_of(name), favoring.memory))
+  total = rates[0] + rates[1] + rates[2]
+  for i, standing in standings {
+    outcomes = model.outcomes_of(standing.name)
+    expect standing.payoff.tries == outcomes.size
+    expect standing.payoff.wins == outcomes.count(it => it is :discovered | :improved)
+    expect standing.payoff.off_grid == outcomes.count(it => it is :off_grid)
+    expect standing.payoff.unfit == outcomes.count(it => it is :unfit)
+    expect (standing.payoff.recent_win_rate - rates[i]).abs() < 1e-12
+    earned = if total == 0.0 { 1.0 / 3.0 } else { rates[i] / total }
+    chance = favoring.exploration / 3.0 + (1.0 - favoring.exploration) * earned
+    expect (standing.chance - chance).abs() < 1e-9
+  }
+}
+
+fn run_both(
+  edit search: Search<Tagged>,
+  edit model: Model,
+  edit rng: Rng,
+  marks: [Mark?],
+  gives_up: Bool,
+) {
+  var children = List<Tagged>()
+  ending = {
+    search.run(if gives_up { marks.size + 5 } else { marks.size }, edit rng, child => {
+      if children.size == marks.size { fail GaveUp {} }
+      children.push(child)
+      rating_of(marks[children.size - 1])
+    })
+
+    "finished"
+  } catch e {
+    match e {
+      GaveUp(_) => "gave up"
+      SearchError(:no_champions) => "no champions"
+      else => "another failure"
+    }
+  }
+
+  if model.winners.is_empty() {
+    expect ending == "no champions" and children.is_empty()
+    return
+  }
+
+  expect ending == if gives_up { "gave up" } else { "finished" }
+  expect children.size == marks.size
+  for i, child in children {
+    expect child.parents.all(tag => model.champions().has(model.id_of(tag)))
+    name = child.variation else panic("a child has a variation")
+    outcome = model.offer(child, marks[i])
+    model.tries.push((name, outcome))
+  }
+}
+
+fn follow(steps: [Step], favoring: Favoring, seed: Int) {
+  var search = Search<Tagged>.new(grid_of(4), variations(), favoring), model = Model {}
+  var rng = random.new(seed)
+  for step in steps {
+    match step {
+      :seed(mark) => {
+        candidate = Tagged { tag: rng.next() }
+        expect search.seed(candidate, _ => rating_of(mark)) == model.offer(candidate, mark)
+      }
+      :run(marks) => run_both(edit search, edit model, edit rng, marks, false)
+      :failed_run(marks) => run_both(edit search, edit model, edit rng, marks, true)
+      :merge(ranges) if model.ranges % ranges == 0 => {
+        search.merge_cells(grid_of(ranges))
+        model.ranges = ranges
+      }
+      :merge(ranges) => expect search.merge_cells(grid_of(ranges)) fails NotAMerge {}
+    }
+
+    expect_same_map(search, model)
+    expect_same_standings(search, model, favoring)
+  }
+}
+
+test "a search agrees with a plain list of its winners" (
+  steps: List<Step>,
+  favoring: Favoring,
+  seed: Int,
+) {
+  follow(steps, favoring, seed)
+}
+
+// Generated steps are few, and may all come before the first seed. These have every score in every
+// place, as a seed and as a child, on each grid.
+test "a long search agrees with a plain list of its winners" {
+  seed = each(0..4)
+  var marks: List<Mark?> = [none, none], rng = random.new(seed)
+  for score in Score.all {
+    for place in -1..=5 { marks.push(Mark { score, place }) }
+  }
+
+  rng.shuffle(edit marks)
+  seeds = marks.map(mark => Step.seed(mark))
+  var steps: List<Step> = [:run([]), :seed(Mark { score: :lowest, place: 1 })]
+  steps += each(seeds[..0], seeds)
+  steps += [:run(marks[..15]), :merge(3), :failed_run(marks[15..30]), :merge(2), :merge(4)]
+  steps += [:run(marks[30..]), :merge(1), :run(marks)]
+  follow(steps + seeds, Favoring { memory: each(1, 5, 1000), exploration: 0.4 }, seed)
+}
