@@ -63,3 +63,33 @@ test "the better variation is favored even when wins are rare" {
   search.run(50_000, edit rng, higher_is_better)
   expect search.standings()[0].payoff.tries > 35_000
 }
+
+// The chance can go from 0.1 to 0.9. In 300 tries, a memory of 200 gets about halfway.
+test "a short memory moves the favor sooner than a long one" {
+  (memory, low, high) = each((5, 0.89, 0.91), (200, 0.4, 0.6), (100_000, 0.1, 0.2))
+  var search = climber(Favoring { memory }), rng = random.new(each(0..5))
+  search.run(5000, edit rng, higher_is_better)
+  search.run(300, edit rng, number => Rating { score: F64(1_000_000 - number), traits: [] })
+  expect low < search.standings()[1].chance < high
+}
+
+test "a variation is tried as often as its standing says" {
+  variations = [
+    Variation.mutation("sometimes", gamble(_, _, 0.2)),
+    Variation.mutation("never", gamble(_, _, 0.0)),
+    Variation.mutation("often", gamble(_, _, 0.7)),
+  ]
+
+  favoring = Favoring { memory: 50, exploration: each(0.0, 0.2, 0.6) }
+  var search = Search<Int>.new(Grid.new([]), variations, favoring), rng = random.new(1)
+  search.seed(0, higher_is_better)
+  var due = [0.0; 3]
+  for _ in 0..20_000 {
+    for i, standing in search.standings() { due[i] += standing.chance }
+    search.run(1, edit rng, higher_is_better)
+  }
+
+  tries = search.standings().map(it => it.payoff.tries)
+  for i, count in tries { expect (F64(count) - due[i]).abs() < 5.0 * due[i].sqrt() }
+  expect tries[1] < tries[0] < tries[2]
+}

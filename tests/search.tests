@@ -18,6 +18,38 @@ test "the same random numbers give the same search, however it's split into runs
   var split = seeded_search(), split_rng = random.new(seed)
   for children in [20, 0, 30] { split.run(children, edit split_rng, rate) }
   expect split.gallery.champions == whole.gallery.champions
+  expect split.standings() == whole.standings() and split_rng.next() == whole_rng.next()
+}
+
+test "a search that scores by a negated cost finds the cheapest of every kind" {
+  var search = Search<u8>.new(grid_of(9), [Variation.mutation("flip", flip)]), rng = random.new(1)
+  expect search.seed(0xff, rate_by_cost) == :discovered
+  expect search.seed(0xf0, rate_by_cost) == :discovered
+  expect search.seed(0x3c, rate_by_cost) == :improved
+  search.run(3000, edit rng, rate_by_cost)
+  expect champions_in_order(search) == [0x00, 0x01, 0x03, 0x07, 0x0f, 0x1f, 0x3f, 0x7f, 0xff]
+}
+
+fn rate_by_cost(byte: u8) -> Rating { Rating { ..rate(byte), score: -1.0 - F64(byte) } }
+
+fn draw(_parent: u64, edit rng: Rng) -> u64 { rng.next() }
+
+fn draw_for_two(_first: u64, _second: u64, edit rng: Rng) -> u64 { rng.next() }
+
+test "the random numbers that a variation uses aren't used again" {
+  variation = each(Variation.mutation("draw", draw), Variation.crossover("draw", draw_for_two))
+  var search = Search<u64>.new(Grid.new([]), [variation]), rng = random.new(1)
+  search.seed(0, _ => Rating { score: 0.0, traits: [] })
+  var drawn = Set<u64>()
+  for _ in 0..20 {
+    search.run(1, edit rng, number => {
+      expect drawn.add(number)
+      none
+    })
+
+    var ahead = copy rng
+    expect not drawn.has(ahead.next())
+  }
 }
 
 test "an unfit candidate is never kept" {
@@ -43,6 +75,18 @@ test "a faulty rating stops a run" {
   var search = seeded_search(), rng = random.new(1)
   expect search.run(9, edit rng, _ => Rating { score: 0.0 / 0.0, traits: [1.0] }) fails :nan_score
   expect champions_in_order(search) == [0]
+}
+
+test "a faulty rating fails a seed or a run, and isn't counted as a try" {
+  var search = seeded_search(), rng = random.new(1)
+  nan_trait = Rating { score: 1.0, traits: [0.0 / 0.0] }
+  expect search.seed(1, _ => nan_trait) fails :nan_trait("ones")
+  expect search.run(9, edit rng, _ => nan_trait) fails :nan_trait("ones")
+  no_traits = Rating { score: 1.0, traits: [] }
+  expect search.seed(1, _ => no_traits) fails :wrong_trait_count(0)
+  expect search.run(9, edit rng, _ => no_traits) fails :wrong_trait_count(0)
+  expect champions_in_order(search) == [0]
+  expect search.standings() == seeded_search().standings()
 }
 
 data OutOfTime {}
