@@ -99,20 +99,8 @@ internal fn Gallery.offer(
   claim succeeds == is_usable(rated, before.grid)
   claim @improves_on(before)
   claim if fails or not result.is_win { identical(self, before) }
-  claim if succeeds { (result == :off_grid) == not @grid.covers(rated.traits) }
-
-  // Only the candidate's own cell changes, and it does so whenever the candidate deserves it.
   claim if succeeds {
-    every cell: Cell {
-      if @grid.holds(cell, rated.traits) {
-        result == outcome_against(before.champions.get(cell)?.score, rated.score)
-          and if result.is_win {
-            @champions[cell].is_of(old candidate, rated) and identical(@origin_at(cell), old origin)
-          }
-      } else {
-        identical(@champions.get(cell), before.champions.get(cell))
-      }
-    }
+    @follows_offer(before, old candidate, rated, old origin, result)
   }
 
   check_rating(rating, @grid)
@@ -185,6 +173,38 @@ pub spec fn Gallery.improves_on(self, earlier: Gallery<T>) -> Bool {
     }
 }
 
+// Whether the outcome is the one that a candidate deserved, it has its cell if it won, and no other
+// cell has changed.
+pub spec fn Gallery.follows_offer(
+  self,
+  earlier: Gallery<T>,
+  candidate: T,
+  rating: Rating,
+  origin: Origin,
+  outcome: Outcome,
+) -> Bool {
+  (outcome == :off_grid) == not @grid.covers(rating.traits) and every cell: Cell {
+    if @grid.holds(cell, rating.traits) {
+      outcome == outcome_against(earlier.champions.get(cell)?.score, rating.score)
+        and if outcome.is_win {
+          @champions[cell].is_of(candidate, rating) and identical(@origin_at(cell), origin)
+        }
+    } else {
+      identical(@champions.get(cell), earlier.champions.get(cell))
+    }
+  }
+}
+
+// Whether a candidate with this rating has nothing to gain, since it's off the grid or its cell has
+// a champion with at least its score.
+pub spec fn Gallery.has_match_for(self, rating: Rating) -> Bool {
+  every cell: Cell {
+    if @grid.holds(cell, rating.traits) {
+      @champions.get(cell) is some(champion) and champion.score >= rating.score
+    }
+  }
+}
+
 // Whether every champion was one before, and each earlier champion's traits now select a cell whose
 // champion is no worse.
 pub spec fn Gallery.keeps_best_of(self, earlier: Gallery<T>) -> Bool {
@@ -219,7 +239,8 @@ spec fn is_recorded<T: Owned>(champion: Champion<T>, past: History) -> Bool {
     and identical(entry.traits, champion.traits)
 }
 
-spec fn is_usable(rating: Rating, grid: Grid) -> Bool {
+// Whether a rating has one trait for each axis, and no NaN.
+pub spec fn is_usable(rating: Rating, grid: Grid) -> Bool {
   not rating.score.is_nan()
     and rating.traits.size == grid.axes.size
     and every value in rating.traits { not value.is_nan() }
@@ -230,7 +251,7 @@ spec fn outcome_against(held: F64?, score: F64) -> Outcome {
   if score <= to_beat { :no_better } else { :improved }
 }
 
-spec fn Champion.is_of(self, candidate: T, rating: Rating) -> Bool {
+pub spec fn Champion.is_of(self, candidate: T, rating: Rating) -> Bool {
   identical(@candidate, candidate)
     and identical(@score, rating.score)
     and identical(@traits, rating.traits)

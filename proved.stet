@@ -1,8 +1,10 @@
 // Generic code is proved for the types and functions that it's given, so this file gives it some.
-// The package's users can't import it.
+// A claim can't name the calls of a `rate` parameter, so those about what `seed` and `run` do with
+// its answers are here too. The package's users can't import this file.
 import random { Rng }
 
-import ./elites { Ancestor, Cell, Grid, Outcome, Rating, Search }
+import ./elites { Ancestor, Cell, Gallery, Grid, Origin, Outcome, Rating, Search }
+import ./gallery { is_usable }
 
 // It lets the proofs cover any rating at all, and a judge that fails.
 pub port Judge {
@@ -12,10 +14,43 @@ pub port Judge {
 pub data GaveUp {}
 
 pub fn seed_text(edit search: Search<Text>, candidate: Str) -> Outcome {
+  spec earlier = old search.gallery
+
+  claim Judge.rate.calls.size == 1
+  claim before Judge.rate(text) { text == candidate }
+  claim fails == has_bad_answer(earlier.grid)
+  claim if fails or not result.is_win { identical(search, old search) }
+  claim if succeeds {
+    every Judge.rate(_) returned answer {
+      match answer {
+        some(rating) => search.gallery.follows_offer(earlier, candidate, rating, Origin {}, result)
+        none => result == :unfit
+      }
+    }
+  }
+
+  claim has_lost_nothing(search.gallery)
+
   search.seed(candidate, text => Judge.rate(text))
 }
 
 pub fn run_text(edit search: Search<Text>, children: Size, edit rng: Rng) {
+  spec earlier = old search.gallery
+
+  claim if succeeds { Judge.rate.calls.size == children }
+  claim fails == (earlier.champions.is_empty() or has_bad_answer(earlier.grid))
+
+  // This holds even if the run fails partway.
+  claim has_lost_nothing(search.gallery)
+
+  // A new champion is one of the children, with the rating that it was given.
+  claim every cell, champion in search.gallery.champions {
+    identical(earlier.champions.get(cell), some(champion))
+      or any Judge.rate(child) returned answer {
+        answer is some(rating) and champion.is_of(child, rating)
+      }
+  }
+
   search.run(children, edit rng, text => Judge.rate(text))
 }
 
@@ -23,4 +58,19 @@ pub fn merge_text(edit search: Search<Text>, coarser: Grid) { search.merge_cells
 
 pub fn ancestry_of_text(search: Search<Text>, cell: Cell) -> List<Ancestor> {
   search.gallery.ancestry(cell)
+}
+
+// The claims are written in these terms.
+
+// Whether the judge has failed, or given a rating with a NaN or the wrong number of traits.
+spec fn has_bad_answer(grid: Grid) -> Bool {
+  Judge.rate failed _
+    or any Judge.rate(_) returned answer { answer is some(rating) and not is_usable(rating, grid) }
+}
+
+// Whether none of the candidates that have been rated would fill an empty cell or beat a champion.
+spec fn has_lost_nothing(gallery: Gallery<Text>) -> Bool {
+  every Judge.rate(_) returned answer {
+    if answer is some(rating) and is_usable(rating, gallery.grid) { gallery.has_match_for(rating) }
+  }
 }
