@@ -227,6 +227,11 @@ pub spec fn Gallery.remembers(self, earlier: Gallery<T>) -> Bool {
     and every id, entry in earlier.history.entries { identical(@history.entries[id], entry) }
 }
 
+// How many champions, past and present, are recorded as children of this variation.
+pub spec fn Gallery.wins_by(self, variation: Text) -> Int {
+  @history.entries.count(entry => entry.origin.variation == variation)
+}
+
 pub spec fn Gallery.has_had(self, id: Id) -> Bool { id < @history.entries.size }
 
 spec fn Gallery.origin_at(self, cell: Cell) -> Origin {

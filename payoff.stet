@@ -31,6 +31,11 @@ pub data Payoff {
 }
 
 internal fn Payoff.record(edit self, outcome: Outcome, memory: Memory) {
+  claim @tries == old @tries + 1
+  claim @wins == old @wins + one_if(outcome is :discovered | :improved)
+  claim @off_grid == old @off_grid + one_if(outcome is :off_grid)
+  claim @unfit == old @unfit + one_if(outcome is :unfit)
+
   @tries += 1
   match outcome {
     :discovered | :improved => @wins += 1
@@ -63,4 +68,8 @@ pub fn pick(payoffs: [Payoff], exploration: Share, edit rng: Rng) -> Int {
   claim 0 <= result < payoffs.size
 
   rng.weighted(chances(payoffs, exploration)) else panic("the chances add up to 1")
+}
+
+spec fn one_if(condition: Bool) -> Int {
+  if condition { 1 } else { 0 }
 }

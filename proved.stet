@@ -5,6 +5,7 @@ import random { Rng }
 
 import ./elites { Ancestor, Cell, Gallery, Grid, Origin, Outcome, Rating, Search }
 import ./gallery { is_usable }
+import ./payoff { Payoff }
 
 // It lets the proofs cover any rating at all, and a judge that fails.
 pub port Judge {
@@ -39,6 +40,7 @@ pub fn run_text(edit search: Search<Text>, children: Size, edit rng: Rng) {
 
   claim if succeeds { Judge.rate.calls.size == children }
   claim fails == (earlier.champions.is_empty() or has_bad_answer(earlier.grid))
+  claim before Judge.rate(_) { not has_bad_answer(earlier.grid) }
 
   // This holds even if the run fails partway.
   claim has_lost_nothing(search.gallery)
@@ -50,6 +52,20 @@ pub fn run_text(edit search: Search<Text>, children: Size, edit rng: Rng) {
         answer is some(rating) and champion.is_of(child, rating)
       }
   }
+
+  // Each child is counted once, as what became of it, and with the settings that the search was
+  // given.
+  spec favoring = (old search).settings()
+
+  claim if succeeds { search.tries() == (old search).tries() + children }
+  claim before Payoff.record(_, outcome, memory) {
+    memory == favoring.memory and last Judge.rate returned answer and match answer {
+      some(_) => last Gallery<Text>.offer returned offered and outcome == offered
+      none => outcome == :unfit
+    }
+  }
+
+  claim before payoff.pick(_, exploration, _) { identical(exploration, favoring.exploration) }
 
   search.run(children, edit rng, text => Judge.rate(text))
 }

@@ -31,13 +31,30 @@ pub type Search<T: Owned> {
   payoffs: List<Payoff>,
   favoring: Favoring,
 } where payoffs.size == variations.size >= 1
+  claim has_different_names(@variations)
+
+  // A win is credited to the variation that the winner's ancestry names.
+  claim every i, payoff in @payoffs { payoff.wins == @gallery.wins_by(@variations[i].name) }
   claim every pub method except [merge_cells] { @gallery.improves_on(old @gallery) }
+  claim every pub method except [run] { identical(@payoffs, old @payoffs) }
+  claim every pub method {
+    identical(@variations, old @variations) and identical(@favoring, old @favoring)
+  }
 
 pub fn Search.new(
   take grid: Grid,
   take variations: List<Variation<T>>,
   favoring: Favoring = Favoring {},
 ) -> Search<T> fails SearchError {
+  claim succeeds == (not (old variations).is_empty() and has_different_names(old variations))
+  claim if succeeds {
+    identical(result.gallery.grid, old grid)
+      and result.gallery.champions.is_empty()
+      and identical(result.variations, old variations)
+      and identical(result.favoring, favoring)
+      and every payoff in result.payoffs { identical(payoff, Payoff {}) }
+  }
+
   if variations.is_empty() { fail :no_variations }
   var names = Set<Text>()
   for variation in variations {
@@ -94,6 +111,11 @@ pub fn Search.merge_cells(edit self, take coarser: Grid) fails NotAMerge {
 
 // Returns a standing for each variation, in the order that they were given.
 pub fn Search.standings(self) -> List<Standing> {
+  claim result.size == @variations.size
+  claim every i, standing in result {
+    standing.name == @variations[i].name and identical(standing.payoff, @payoffs[i])
+  }
+
   chances = payoff.chances(@payoffs, @favoring.exploration)
   List.filled_by(@variations.size, i => Standing {
     name: @variations[i].name,
@@ -118,5 +140,16 @@ fn breed<T: Owned>(gallery: Gallery<T>, variation: Variation<T>, edit rng: Rng) 
       origin = Origin { variation: variation.name, parents: [first.id, second.id] }
       (vary(first.candidate, second.candidate, edit rng), origin)
     }
+  }
+}
+
+// The claims in proved.stet are written in these terms.
+
+pub spec fn Search.tries(self) -> Int { @payoffs.sum(it => it.tries) }
+pub spec fn Search.settings(self) -> Favoring { @favoring }
+
+spec fn has_different_names<T: Owned>(variations: [Variation<T>]) -> Bool {
+  every j in 0..variations.size {
+    every i in 0..j { variations[i].name != variations[j].name }
   }
 }
