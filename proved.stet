@@ -53,6 +53,11 @@ pub fn run_text(edit search: Search<Text>, children: Size, edit rng: Rng) {
       }
   }
 
+  // The origin that's recorded for a child says how it was really made.
+  claim before Gallery<Text>.offer(gallery, child, _, origin) {
+    (old search).can_breed(child, origin, gallery)
+  }
+
   // Each child is counted once, as what became of it, and with the settings that the search was
   // given.
   spec favoring = (old search).settings()

@@ -129,6 +129,9 @@ pub fn Search.standings(self) -> List<Standing> {
 fn breed<T: Owned>(gallery: Gallery<T>, variation: Variation<T>, edit rng: Rng) -> (T, Origin) {
   require not gallery.champions.is_empty()
 
+  // The origin is true, in that its variation makes this child from its parents, in their order.
+  claim is_child(result.0, result.1, gallery, variation)
+
   first = gallery.champions.value_at(rng.below(gallery.champions.size))
   match variation.operator {
     :mutation(vary) => {
@@ -143,7 +146,7 @@ fn breed<T: Owned>(gallery: Gallery<T>, variation: Variation<T>, edit rng: Rng) 
   }
 }
 
-// The claims in proved.stet are written in these terms.
+// The claims here and in proved.stet are written in these terms.
 
 pub spec fn Search.tries(self) -> Int { @payoffs.sum(it => it.tries) }
 pub spec fn Search.settings(self) -> Favoring { @favoring }
@@ -152,4 +155,39 @@ spec fn has_different_names<T: Owned>(variations: [Variation<T>]) -> Bool {
   every j in 0..variations.size {
     every i in 0..j { variations[i].name != variations[j].name }
   }
+}
+
+// Whether one of this search's variations makes the child from the champions that its origin names.
+pub spec fn Search.can_breed(self, child: T, origin: Origin, gallery: Gallery<T>) -> Bool {
+  any variation in @variations { is_child(child, origin, gallery, variation) }
+}
+
+spec fn is_child<T: Owned>(
+  child: T,
+  origin: Origin,
+  gallery: Gallery<T>,
+  variation: Variation<T>,
+) -> Bool {
+  origin.variation == variation.name and any _, first in gallery.champions {
+    match variation.operator {
+      :mutation(vary) => origin.parents == [first.id]
+        and any rng: Rng { identical(child, mutated(vary, first.candidate, rng)) }
+      :crossover(vary) => any _, second in gallery.champions {
+        origin.parents == [first.id, second.id] and any rng: Rng {
+          identical(child, crossed(vary, first.candidate, second.candidate, rng))
+        }
+      }
+    }
+  }
+}
+
+// A claim can't make a call that edits an argument, so these two edit a copy.
+fn mutated<T: Owned>(vary: fn(T, edit Rng) -> T, parent: T, rng: Rng) -> T {
+  var spare = copy rng
+  vary(parent, edit spare)
+}
+
+fn crossed<T: Owned>(vary: fn(T, T, edit Rng) -> T, first: T, second: T, rng: Rng) -> T {
+  var spare = copy rng
+  vary(first, second, edit spare)
 }
