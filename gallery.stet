@@ -61,11 +61,22 @@ pub fn Gallery.coverage(self) -> F64 {
 
 // Returns the champion of the cell that these traits select.
 pub fn Gallery.champion_for(self, traits: [F64]) -> read Champion<T>? {
+  claim if not @grid.covers(traits) { result is none }
+  claim every cell: Cell {
+    if @grid.holds(cell, traits) { identical(result, @champions.get(cell)) }
+  }
+
   @champions.get(try @grid.cell_of(traits))
 }
 
 // Returns the champion with the highest score of all.
 pub fn Gallery.best(self) -> read Champion<T>? {
+  claim (result is none) == @champions.is_empty()
+  claim if result is some(top) {
+    (any _, champion in @champions { identical(champion, top) })
+      and every _, champion in @champions { champion.score <= top.score }
+  }
+
   scores = @champions.map((_, champion) => champion.score)
   @champions.value_at(try scores.find_max_by(score => score))
 }

@@ -83,6 +83,9 @@ fn Axis.has_edge(self, value: F64) -> Bool {
 pub type Grid { pub readonly axes: List<Axis> }
 
 pub fn Grid.new(take axes: List<Axis>) -> Grid fails GridError {
+  claim succeeds == has_different_names(old axes)
+  claim if succeeds { identical(result.axes, old axes) }
+
   var names = Set<Text>()
   for axis in axes {
     if not names.add(axis.name) { fail :repeated_axis(axis.name) }
@@ -115,6 +118,8 @@ pub fn Grid.cell_count(self) -> Int? {
 
 // Whether each of this grid's cells is made of whole cells of the finer one, with none left over.
 pub fn Grid.is_merge_of(self, finer: Grid) -> Bool {
+  claim result == @only_drops_edges_of(finer)
+
   @axes.size == finer.axes.size and every i, axis in @axes { axis.is_merge_of(finer.axes[i]) }
 }
 
@@ -139,6 +144,25 @@ pub proof fn merging_splits_no_cell(
 spec fn is_rising(edges: [F64]) -> Bool {
   every j in 0..edges.size {
     every i in 0..j { edges[i] < edges[j] }
+  }
+}
+
+spec fn has_different_names(axes: [Axis]) -> Bool {
+  every j in 0..axes.size {
+    every i in 0..j { axes[i].name != axes[j].name }
+  }
+}
+
+// Whether the axes are the finer grid's, with the same ends and some of the same edges.
+spec fn Grid.only_drops_edges_of(self, finer: Grid) -> Bool {
+  @axes.size == finer.axes.size and every i, axis in @axes {
+    was = finer.axes[i]
+    axis.name == was.name
+      and axis.edges.first() == was.edges.first()
+      and axis.edges.last() == was.edges.last()
+      and every edge in axis.edges {
+        any kept in was.edges { kept == edge }
+      }
   }
 }
 
