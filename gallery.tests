@@ -29,6 +29,14 @@ test "even the worst score fills an empty cell" {
   expect gallery.champion_for([1.0]) is none
 }
 
+test "coverage counts the cells of every axis, even if there are more than an Int can count" {
+  axes = each(0, 1, 3, 70)
+  grid = Grid.new(List.filled_by(axes, i => Axis.even("trait {i}", 0.0, 1.0, 2)))
+  var gallery = Gallery<Text>.new(grid)
+  _ = gallery.offer("only", Rating { score: 1.0, traits: List.filled(axes, 0.9) }, Origin {})
+  expect gallery.coverage() == 0.5.powi(axes)
+}
+
 test "a candidate that's off the grid isn't kept" {
   var gallery = by_size()
   expect gallery.enter("huge", 9.0, each(4.5, -0.5, F64.infinity())) == :off_grid

@@ -36,6 +36,20 @@ internal fn Payoff.record(edit self, outcome: Outcome, memory: Memory) {
   claim @off_grid == old @off_grid + one_if(outcome is :off_grid)
   claim @unfit == old @unfit + one_if(outcome is :unfit)
 
+  // A win never counts against a variation, and a miss never counts for it.
+  spec is_usual = old @tries >= 0 and is_share(old @recent_win_rate)
+
+  claim if is_usual {
+    if outcome is :discovered | :improved {
+      @recent_win_rate >= old @recent_win_rate
+    } else {
+      @recent_win_rate <= old @recent_win_rate
+    }
+  }
+
+  // The prover allows for each rounding going the wrong way, so it can't show this at 0 or 1.
+  tested claim if is_usual { is_share(@recent_win_rate) }
+
   @tries += 1
   match outcome {
     :discovered | :improved => @wins += 1
@@ -54,13 +68,42 @@ internal fn Payoff.record(edit self, outcome: Outcome, memory: Memory) {
 pub fn chances(payoffs: [Payoff], exploration: Share) -> List<F64> {
   claim result.size == payoffs.size
 
+  // A variation that has been paying off more never has a lower chance.
+  claim if has_usual_rates(payoffs) {
+    every i, better in payoffs {
+      every j, worse in payoffs {
+        if better.recent_win_rate >= worse.recent_win_rate { result[i] >= result[j] }
+      }
+    }
+  }
+
   even = 1.0 / F64(payoffs.size)
   var total = 0.0
-  for payoff in payoffs { total += payoff.recent_win_rate }
-  payoffs.map(payoff => {
-    earned = if total > 0.0 { payoff.recent_win_rate / total } else { even }
-    exploration * even + (1.0 - exploration) * earned
-  })
+  for at, payoff in payoffs {
+    invariant if has_usual_rates(payoffs) {
+      total >= 0.0 and every earlier in payoffs[..at] { earlier.recent_win_rate <= total }
+    }
+
+    total += payoff.recent_win_rate
+  }
+
+  prove every better in payoffs {
+    every worse in payoffs {
+      if has_usual_rates(payoffs) and better.recent_win_rate >= worse.recent_win_rate {
+        chance(better.recent_win_rate, total, even, exploration)
+          >= chance(worse.recent_win_rate, total, even, exploration)
+      }
+    }
+  } by {
+    chance_rises(better.recent_win_rate, worse.recent_win_rate, total, even, exploration)
+  }
+
+  payoffs.map(payoff => chance(payoff.recent_win_rate, total, even, exploration))
+}
+
+fn chance(rate: F64, total: F64, even: F64, exploration: Share) -> F64 {
+  earned = if total > 0.0 { rate / total } else { even }
+  exploration * even + (1.0 - exploration) * earned
 }
 
 // Returns the position of the variation to try next.
@@ -70,6 +113,22 @@ pub fn pick(payoffs: [Payoff], exploration: Share, edit rng: Rng) -> Int {
   rng.weighted(chances(payoffs, exploration)) else panic("the chances add up to 1")
 }
 
+proof fn chance_rises(high: F64, low: F64, total: F64, even: F64, exploration: Share) {
+  require 0.0 <= low <= high <= 1.0, high <= total, 0.0 <= even <= 1.0
+
+  claim chance(high, total, even, exploration) >= chance(low, total, even, exploration)
+
+  prove if total > 0.0 { 0.0 <= low / total <= high / total <= 2.0 }
+}
+
+// The claims are written in these terms.
+
 spec fn one_if(condition: Bool) -> Int {
   if condition { 1 } else { 0 }
+}
+
+spec fn is_share(rate: F64) -> Bool { 0.0 <= rate <= 1.0 }
+
+spec fn has_usual_rates(payoffs: [Payoff]) -> Bool {
+  every payoff in payoffs { is_share(payoff.recent_win_rate) }
 }
