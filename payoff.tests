@@ -48,3 +48,7 @@ test "a better payoff never has a lower chance, and none is starved" (
 
   expect (total - 1.0).abs() < 1e-9
 }
+
+test "the defaults are those that the README gives" {
+  expect Favoring {} == Favoring { memory: 200, exploration: 0.2 }
+}

@@ -1,0 +1,60 @@
+// What a user is told about each mistake. The culprit is never the first axis or variation.
+import random
+
+import elites { Axis, Grid, Rating, Search, Variation }
+
+import ./bits { flip, rate, splice }
+
+const nan = 0.0 / 0.0
+
+fn message_of<E: Shown>(action: fn() fails E) -> Text {
+  action() catch e { return "{e}" }
+  "no failure"
+}
+
+fn axis(name: Str) -> Axis { Axis.even(name, 0.0, 1.0, 2) }
+
+fn new_search(variations: List<Variation<u8>>) -> Search<u8> {
+  Search<u8>.new(Grid.new([axis("Size"), axis("Tilt")]), variations)
+}
+
+test "a faulty grid's message names the axis" {
+  expect message_of(() => { _ = Axis.even("Tilt", 0.0, 1.0, 0) })
+    == "the axis Tilt needs at least one range, and so two edges"
+  expect message_of(() => { _ = Axis.even("Tilt", 1.0, 0.0, 2) })
+    == "each edge of the axis Tilt has to be above the one before"
+  expect message_of(() => {
+    _ = Grid.new([axis("Size"), axis("Tilt"), axis("Age"), axis("Tilt")])
+  }) == "two axes are called Tilt"
+}
+
+test "a faulty search's message says what it lacks" {
+  expect message_of(() => { _ = new_search([]) }) == "a search needs at least one variation"
+  variations = [
+    Variation.mutation("Flip", flip),
+    Variation.crossover("Mix", splice),
+    Variation.mutation("Mix", flip),
+  ]
+
+  expect message_of(() => { _ = new_search(variations) }) == "two variations are called Mix"
+  var search = new_search([Variation.mutation("Flip", flip)]), rng = random.new(1)
+  expect message_of(() => search.run(1, edit rng, rate))
+    == "there's nothing to breed from, since no seed has won a cell"
+  expect message_of(() => search.merge_cells(Grid.new([])))
+    == "to merge cells, a grid needs the same axes with the same ends, and no new edges"
+}
+
+test "a faulty rating's message says which part is wrong" {
+  var search = new_search([Variation.mutation("Flip", flip)])
+  expect message_of(() => {
+    search.seed(0, _ => Rating { score: nan, traits: [0.0, 0.0] })
+  }) == "a candidate's score isn't a number"
+
+  expect message_of(() => {
+    search.seed(0, _ => Rating { score: 0.0, traits: [0.0, nan] })
+  }) == "a candidate's Tilt isn't a number"
+
+  expect message_of(() => {
+    search.seed(0, _ => Rating { score: 0.0, traits: [0.0, 0.0, 0.0] })
+  }) == "a rating needs one trait for each axis, but it has 3"
+}
