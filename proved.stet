@@ -3,8 +3,11 @@
 // its answers are here too. The package's users can't import this file.
 import random { Rng }
 
-import ./elites { Ancestor, Cell, Gallery, Grid, Origin, Outcome, Rating, Search }
-import ./gallery { is_usable }
+import ./elites {
+  Ancestor, Cell, Champion, Favoring, Gallery, Grid, Origin, Outcome, Rating, Search, Standing,
+  Variation,
+}
+import ./gallery { coverage_never_shrinks, is_usable }
 import ./payoff { Payoff }
 
 // It lets the proofs cover any rating at all, and a judge that fails.
@@ -63,6 +66,13 @@ pub fn run_text(edit search: Search<Text>, children: Size, edit rng: Rng) {
   spec favoring = (old search).settings()
 
   claim if succeeds { search.tries() == (old search).tries() + children }
+  claim if succeeds {
+    Payoff.record.calls.size == children and payoff.pick.calls.size == children
+  }
+
+  claim search.off_grid()
+    == (old search).off_grid() + Payoff.record(outcome: Outcome.off_grid).calls.size
+  claim search.unfit() == (old search).unfit() + Payoff.record(outcome: Outcome.unfit).calls.size
   claim before Payoff.record(_, outcome, memory) {
     memory == favoring.memory and last Judge.rate returned answer and match answer {
       some(_) => last Gallery<Text>.offer returned offered and outcome == offered
@@ -79,6 +89,26 @@ pub fn merge_text(edit search: Search<Text>, coarser: Grid) { search.merge_cells
 
 pub fn ancestry_of_text(search: Search<Text>, cell: Cell) -> List<Ancestor> {
   search.gallery.ancestry(cell)
+}
+
+pub fn best_text(search: Search<Text>) -> read Champion<Text>? { search.gallery.best() }
+
+pub fn champion_for_text(search: Search<Text>, traits: [F64]) -> read Champion<Text>? {
+  search.gallery.champion_for(traits)
+}
+
+pub fn standings_of_text(search: Search<Text>) -> List<Standing> { search.standings() }
+
+pub fn new_text(grid: Grid, variations: List<Variation<Text>>, favoring: Favoring) -> Search<Text> {
+  Search<Text>.new(grid, variations, favoring)
+}
+
+pub proof fn coverage_of_text(later: Gallery<Text>, earlier: Gallery<Text>) {
+  require later.improves_on(earlier)
+
+  claim later.coverage() >= earlier.coverage()
+
+  coverage_never_shrinks(later, earlier)
 }
 
 // The claims are written in these terms.

@@ -35,6 +35,8 @@ pub type Search<T: Owned> {
 
   // A win is credited to the variation that the winner's ancestry names.
   claim every i, payoff in @payoffs { payoff.wins == @gallery.wins_by(@variations[i].name) }
+
+  // What `seed` and `run` do with each rating is claimed in proved.stet.
   claim every pub method except [merge_cells] { @gallery.improves_on(old @gallery) }
   claim every pub method except [run] { identical(@payoffs, old @payoffs) }
   claim every pub method {
@@ -113,7 +115,9 @@ pub fn Search.merge_cells(edit self, take coarser: Grid) fails NotAMerge {
 pub fn Search.standings(self) -> List<Standing> {
   claim result.size == @variations.size
   claim every i, standing in result {
-    standing.name == @variations[i].name and identical(standing.payoff, @payoffs[i])
+    standing.name == @variations[i].name
+      and identical(standing.payoff, @payoffs[i])
+      and identical(standing.chance, payoff.chances(@payoffs, @favoring.exploration)[i])
   }
 
   chances = payoff.chances(@payoffs, @favoring.exploration)
@@ -149,6 +153,8 @@ fn breed<T: Owned>(gallery: Gallery<T>, variation: Variation<T>, edit rng: Rng) 
 // The claims here and in proved.stet are written in these terms.
 
 pub spec fn Search.tries(self) -> Int { @payoffs.sum(it => it.tries) }
+pub spec fn Search.off_grid(self) -> Int { @payoffs.sum(it => it.off_grid) }
+pub spec fn Search.unfit(self) -> Int { @payoffs.sum(it => it.unfit) }
 pub spec fn Search.settings(self) -> Favoring { @favoring }
 
 spec fn has_different_names<T: Owned>(variations: [Variation<T>]) -> Bool {
