@@ -21,7 +21,8 @@
 - In a merge, a tie goes to the older champion, as if the two had always shared a cell.
 - A score or trait that's NaN, or the wrong number of traits, fails the call. An infinite score is
   allowed.
-- A run fails if no seed has won a cell.
+- A run fails if no seed has won a cell, even if it's asked for no children.
+- A child whose rating fails the run isn't counted as a try.
 - Every champion is equally likely to be a parent, whatever its score. A crossover may draw the same
   one twice.
 - The same seeds, variations, ratings and random numbers give the same search, however it's split

@@ -87,22 +87,56 @@ Three million children on a grid of a million cells took about 2.5 seconds and 4
 
 ## What's proved
 
+The map:
 - Each champion's traits are within its cell's ranges, and no other cell's.
-- Seeding and running never empty a cell, and replace a champion only with a strictly higher score.
-  That holds even if they fail partway.
-- A rated candidate that's offered to the map takes its cell if that's empty or has a lower score,
-  and changes no other cell. That `seed` and `run` offer each one, with its own rating, is only
-  tested.
-- After a merge, every champion is one of the old ones, and each old champion's traits select a cell
+- Seeding and running never empty a cell or lower `coverage`, and replace a champion only with a
+  strictly higher score. That holds even if they fail partway.
+- `seed` and `run` never turn away a candidate that earns a cell. Afterward, each candidate that got
+  a valid rating on the grid has a champion in its cell with at least its score. Each new champion
+  is one of those candidates, with its own rating. That too holds if a run fails partway.
+- `seed` rates its candidate once, returns the right outcome and changes no other cell. A run that
+  finishes has rated as many children as it was asked for.
+- They fail if, and only if, `rate` fails, a rating has a NaN or the wrong number of traits, or a
+  run has no champion to breed from. A run rates nothing more after such a rating or failure.
+- `best` returns a champion with the highest score, and `champion_for` returns the one in the cell
+  that the traits select.
+
+Merges:
+- A merge is accepted if, and only if, the new grid has the same axes and ends, and no new edges.
+- After it, every champion is one of the old ones, and each old champion's traits select a cell
   whose champion is at least as good. A merge splits no cell and drops none, and one that's refused
   leaves the map as it was.
+
+Ancestries:
 - An ancestry has the champion and all of its recorded ancestors, once each and oldest first, and
-  nobody else. A record never changes. That the recorded parents and variation are the ones that
-  made the child is only tested.
+  nobody else. A record never changes.
+- A seed is recorded with no parents. A child's recorded parents were champions when it was bred,
+  and its recorded variation makes it from them, in that order, for some random numbers.
+
+Standings:
+- Only a run changes them, so a seed or a merge doesn't. A run that finishes adds one try for each
+  child, and counts it as a win, off the grid or unfit by what became of it. A win goes to the
+  variation that the winner's record names. That a miss goes to the right variation is only tested.
+- The win rates and chances are worked out with the `memory` and `exploration` that you gave.
+- A win never lowers a variation's win rate, and a miss never raises it. A higher rate is never
+  given a lower chance. These take it that each rate stays between 0 and 1, which is only tested.
 
 The package is generic, and these proofs are checked with candidates of Text, for any variations
-and any ratings.
+and any ratings. They're about calls that return or fail, so they say nothing of one in which a
+variation or `rate` panics. The claims about `seed` and `run` are in proved.stet.
 
-These are only tested: favoring the variations that pay off, the figures from `coverage` and
-`standings`, `best` and `champion_for`, where `Axis.even` puts its edges, that a coarser grid isn't
-wrongly refused for a merge, and that a search finds good answers.
+## What's only tested
+
+- That favoring has an effect: the values of the win rates and chances, that a better rate gets
+  more tries, and that the tries follow the chances in `standings`.
+- That every champion is equally likely to be a parent, and that a crossover's two are drawn
+  separately. The tests count draws, so they'd miss a lean of a few percent.
+- That a search is the same however it's split into runs, and that it finds good answers.
+- The exact figures from `coverage` and `cell_count`, where `Axis.even` puts its edges, and which
+  error a mistake gets.
+
+tests/model.tests also compares the map, the ancestries and the standings with a plain model, after
+each step of generated seeds, runs, failed runs and merges.
+
+Two things are checked as the code runs, and would panic if they were false: that a merge finds a
+cell for each champion, and that there's a variation with a chance of being tried.
