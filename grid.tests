@@ -34,6 +34,20 @@ test "an even axis has the edges that a person would write" {
   expect odd.edges[0] == 0.1 and odd.edges[3] == 0.7
 }
 
+test "a trait on an even axis's edge is in the range that starts there" {
+  shares = Axis.even("share", 0.1, 0.9, 8)
+  expect shares.range_of(0.2) == 1 and shares.range_of(0.3) == 2 and shares.range_of(0.7) == 6
+  expect Grid.new([Axis.new("share", [0.1, 0.3, 0.9])]).is_merge_of(Grid.new([shares]))
+}
+
+test "an even axis may be very wide, or far from zero" {
+  expect Axis.even("cost", -1e308, 1e308, 4).edges == [-1e308, -5e307, 0.0, 5e307, 1e308]
+  expect Axis.even("cost", 0.0, F64.max_value(), 4).edges[3] == 0.75 * F64.max_value()
+  start = each(1.8e15, 8e15)
+  times = Axis.even("time", start, start + 100.0, 100)
+  for i in 0..100 { expect times.range_of(start + F64(i)) == i }
+}
+
 test "a cell has a range for each trait" {
   grid = Grid.new([Axis.even("size", 0.0, 30.0, 3), Axis.even("symmetry", 0.0, 1.0, 4)])
   expect grid.cell_count() == 12
