@@ -1,3 +1,5 @@
+import math { pi, tau }
+
 const nan = 0.0 / 0.0
 
 test "a range includes its lower edge, and the last includes its upper edge too" {
@@ -46,6 +48,62 @@ test "an even axis may be very wide, or far from zero" {
   start = each(1.8e15, 8e15)
   times = Axis.even("time", start, start + 100.0, 100)
   for i in 0..100 { expect times.range_of(start + F64(i)) == i }
+}
+
+type Ranges = Int where 1 <= it <= 60
+type Width = Int where 1 <= it <= 1_000_000
+
+// With all of its ranges added, this still has at most 15 digits.
+type Digits = Int where -999_000_000_000_000 <= it <= 999_000_000_000_000
+type Exponent = Int where -300 <= it <= 293
+
+test "an even axis that counts in a decimal unit has exactly those decimals as edges" (
+  start: Digits,
+  width: Width,
+  ranges: Ranges,
+  exponent: Exponent,
+) {
+  edges = List.filled_by(ranges + 1, i => F64.from_decimal(start + i * width, exponent))
+  expect Axis.even("size", edges[0], edges[ranges], ranges).edges == edges
+}
+
+// Past about this, floats skip some whole numbers.
+type Whole = Int where -9_000_000_000_000_000 <= it <= 9_000_000_000_000_000
+
+test "an even axis that counts in whole numbers has exactly those as edges" (
+  start: Whole,
+  width: Width,
+  ranges: Ranges,
+) {
+  edges = List.filled_by(ranges + 1, i => F64(start + i * width))
+  expect Axis.even("size", edges[0], edges[ranges], ranges).edges == edges
+}
+
+test "an even axis spans any two numbers that have room between them" (
+  a: F64,
+  b: F64,
+  ranges: Ranges,
+) {
+  if not a.is_finite() or not b.is_finite() or a == b {
+    expect Axis.even("size", a, b, ranges) fails :edges_not_rising("size")
+    return
+  }
+
+  (low, high) = (min(a, b), max(a, b))
+  expect Axis.even("size", high, low, ranges) fails :edges_not_rising("size")
+  rounding = 1e-15 * max(low.abs(), high.abs()) + 1e-320
+  if high - low < F64(ranges) * rounding { return }
+  axis = Axis.even("size", low, high, ranges)
+  expect axis.range_count() == ranges and axis.edges[0] == low and axis.edges[ranges] == high
+  for i, edge in axis.edges {
+    share = F64(i) / F64(ranges)
+    expect (edge / 2.0 - (low / 2.0 * (1.0 - share) + high / 2.0 * share)).abs() <= rounding
+  }
+}
+
+test "ends that were worked out, and not written as decimals, are divided as they are" {
+  end = each(pi, tau, 1.0 / 3.0, 2.0.sqrt(), 2.0.powi(64), 2.0.powi(-30))
+  expect Axis.even("size", -end, end, 64).edges == List.filled_by(65, i => F64(i - 32) * end / 32.0)
 }
 
 test "a cell has a range for each trait" {
