@@ -2,6 +2,8 @@
 
 must only panic explicitly
 
+import ./spacing
+
 // The position of one range on each axis, in the grid's order.
 pub type Cell = List<Int>
 
@@ -36,18 +38,10 @@ pub fn Axis.new(name: Str, edges: [F64]) -> Axis fails GridError {
   Axis { name, edges }
 }
 
-// Makes an axis whose ranges are equally wide.
+// Makes an axis whose ranges are equally wide. Both ends have to be finite.
 pub fn Axis.even(name: Str, low: F64, high: F64, ranges: Size) -> Axis fails GridError {
   if ranges == 0 { fail :too_few_edges(name) }
-  Axis.new(name, List.filled_by(ranges + 1, i => part_way(low, high, i, ranges)))
-}
-
-// Dividing last keeps whole numbers exact. Reducing the fraction first makes 2 of 10 round just as
-// 1 of 5 does, so that an axis shares its edges with a coarser one.
-fn part_way(low: F64, high: F64, steps: Size, total: Size) -> F64 {
-  common = F64(steps.gcd(total))
-  (done, whole) = (F64(steps) / common, F64(total) / common)
-  (low * (whole - done) + high * done) / whole
+  Axis.new(name, spacing.evenly(low, high, ranges) else fail :edges_not_rising(name))
 }
 
 pub fn Axis.range_count(self) -> Int { @edges.size - 1 }
