@@ -119,7 +119,7 @@ Standings:
   variation that the winner's record names. That a miss goes to the right variation is only tested.
 - The win rates and chances are worked out with the `memory` and `exploration` that you gave.
 - A win never lowers a variation's win rate, and a miss never raises it. A higher rate is never
-  given a lower chance. These take it that each rate stays between 0 and 1, which is only tested.
+  given a lower chance.
 
 The package is generic, and these proofs are checked with candidates of Text, for any variations
 and any ratings. They're about calls that return or fail, so they say nothing of one in which a
@@ -138,5 +138,6 @@ variation or `rate` panics. The claims about `seed` and `run` are in proved.stet
 tests/model.tests also compares the map, the ancestries and the standings with a plain model, after
 each step of generated seeds, runs, failed runs and merges.
 
-Two things are checked as the code runs, and would panic if they were false: that a merge finds a
-cell for each champion, and that there's a variation with a chance of being tried.
+These are checked on every call, and would panic if they were false: that a merge finds a cell for
+each champion, that a win rate stays between 0 and 1, that there's a variation with a chance of
+being tried, and that the arithmetic in `Axis.even` stays finite.

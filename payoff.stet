@@ -27,8 +27,8 @@ pub data Payoff {
 
   // The share of its recent tries that won a cell. It starts as if one try had been made and had
   // won, so that a first miss doesn't write the variation off.
-  recent_win_rate: F64 = 1.0,
-}
+  recent_win_rate: Share = 1.0,
+} where tries >= 0
 
 internal fn Payoff.record(edit self, outcome: Outcome, memory: Memory) {
   claim @tries == old @tries + 1
@@ -37,18 +37,11 @@ internal fn Payoff.record(edit self, outcome: Outcome, memory: Memory) {
   claim @unfit == old @unfit + one_if(outcome is :unfit)
 
   // A win never counts against a variation, and a miss never counts for it.
-  spec is_usual = old @tries >= 0 and is_share(old @recent_win_rate)
-
-  claim if is_usual {
-    if outcome is :discovered | :improved {
-      @recent_win_rate >= old @recent_win_rate
-    } else {
-      @recent_win_rate <= old @recent_win_rate
-    }
+  claim if outcome is :discovered | :improved {
+    @recent_win_rate >= old @recent_win_rate
+  } else {
+    @recent_win_rate <= old @recent_win_rate
   }
-
-  // The prover allows for each rounding going the wrong way, so it can't show this at 0 or 1.
-  tested claim if is_usual { is_share(@recent_win_rate) }
 
   @tries += 1
   match outcome {
@@ -60,7 +53,10 @@ internal fn Payoff.record(edit self, outcome: Outcome, memory: Memory) {
 
   // This is a plain mean until the memory is full, and after that older tries fade.
   reward = if outcome.is_win { 1.0 } else { 0.0 }
-  @recent_win_rate += (reward - @recent_win_rate) / min(F64(@tries) + 1.0, F64(memory))
+  rate = @recent_win_rate + (reward - @recent_win_rate) / min(F64(@tries) + 1.0, F64(memory))
+
+  // The prover allows for each rounding going the wrong way, so it can't show this at 0 or 1.
+  @recent_win_rate = Share.of(rate) else panic("a mean of wins and misses is from 0 to 1")
 }
 
 // Returns each variation's chance of being tried next. Apart from the share that's spread evenly,
@@ -69,27 +65,23 @@ pub fn chances(payoffs: [Payoff], exploration: Share) -> List<F64> {
   claim result.size == payoffs.size
 
   // A variation that has been paying off more never has a lower chance.
-  claim if has_usual_rates(payoffs) {
-    every i, better in payoffs {
-      every j, worse in payoffs {
-        if better.recent_win_rate >= worse.recent_win_rate { result[i] >= result[j] }
-      }
+  claim every i, better in payoffs {
+    every j, worse in payoffs {
+      if better.recent_win_rate >= worse.recent_win_rate { result[i] >= result[j] }
     }
   }
 
   even = 1.0 / F64(payoffs.size)
   var total = 0.0
   for at, payoff in payoffs {
-    invariant if has_usual_rates(payoffs) {
-      total >= 0.0 and every earlier in payoffs[..at] { earlier.recent_win_rate <= total }
-    }
+    invariant total >= 0.0 and every earlier in payoffs[..at] { earlier.recent_win_rate <= total }
 
     total += payoff.recent_win_rate
   }
 
   prove every better in payoffs {
     every worse in payoffs {
-      if has_usual_rates(payoffs) and better.recent_win_rate >= worse.recent_win_rate {
+      if better.recent_win_rate >= worse.recent_win_rate {
         chance(better.recent_win_rate, total, even, exploration)
           >= chance(worse.recent_win_rate, total, even, exploration)
       }
@@ -125,10 +117,4 @@ proof fn chance_rises(high: F64, low: F64, total: F64, even: F64, exploration: S
 
 spec fn one_if(condition: Bool) -> Int {
   if condition { 1 } else { 0 }
-}
-
-spec fn is_share(rate: F64) -> Bool { 0.0 <= rate <= 1.0 }
-
-spec fn has_usual_rates(payoffs: [Payoff]) -> Bool {
-  every payoff in payoffs { is_share(payoff.recent_win_rate) }
 }
