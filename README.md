@@ -117,9 +117,11 @@ Standings:
 - Only a run changes them, so a seed or a merge doesn't. A run that finishes adds one try for each
   child, and counts it as a win, off the grid or unfit by what became of it. A win goes to the
   variation that the winner's record names. That a miss goes to the right variation is only tested.
-- The win rates and chances are worked out with the `memory` and `exploration` that you gave.
-- A win never lowers a variation's win rate, and a miss never raises it. A higher rate is never
-  given a lower chance.
+- Counting a win never lowers a variation's win rate, and counting a miss never raises it. After
+  `memory` tries, each one counts for one part in `memory` of the rate. That nothing else in a run
+  moves a rate is only tested.
+- A higher rate is never given a lower chance, and no chance falls below an even share of your
+  `exploration`.
 
 The package is generic, and these proofs are checked with candidates of Text, for any variations
 and any ratings. They're about calls that return or fail, so they say nothing of one in which a

@@ -43,6 +43,12 @@ internal fn Payoff.record(edit self, outcome: Outcome, memory: Memory) {
     @recent_win_rate <= old @recent_win_rate
   }
 
+  // Once the memory is full, each try counts for one part in `memory` of the rate.
+  claim if @tries >= memory {
+    moved = (F64(one_if(outcome is :discovered | :improved)) - old @recent_win_rate) / F64(memory)
+    (@recent_win_rate - old @recent_win_rate - moved).abs() <= 1e-12
+  }
+
   @tries += 1
   match outcome {
     :discovered | :improved => @wins += 1
@@ -70,6 +76,9 @@ pub fn chances(payoffs: [Payoff], exploration: Share) -> List<F64> {
       if better.recent_win_rate >= worse.recent_win_rate { result[i] >= result[j] }
     }
   }
+
+  // However badly a variation has done, it keeps its part of the tries that are spread evenly.
+  claim every odds in result { odds >= exploration * (1.0 / F64(payoffs.size)) }
 
   even = 1.0 / F64(payoffs.size)
   var total = 0.0
