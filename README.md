@@ -112,6 +112,8 @@ Ancestries:
   nobody else. A record never changes.
 - A seed is recorded with no parents. A child's recorded parents were champions when it was bred,
   and its recorded variation makes it from them, in that order, for some random numbers.
+- Each parent comes from its own call of `rng.below`, over all of the champions. So they're equally
+  likely if that call is fair.
 
 Standings:
 - Only a run changes them, so a seed or a merge doesn't. A run that finishes adds one try for each
@@ -130,9 +132,8 @@ variation or `rate` panics. The claims about `seed` and `run` are in proved.stet
 ## What's only tested
 
 - That favoring has an effect: the values of the win rates and chances, that a better rate gets
-  more tries, and that the tries follow the chances in `standings`.
-- That every champion is equally likely to be a parent, and that a crossover's two are drawn
-  separately. The tests count draws, so they'd miss a lean of a few percent.
+  more tries, and that the tries follow the chances in `standings`. The tests count tries, so they'd
+  miss a lean of a few percent.
 - That a search is the same however it's split into runs, and that it finds good answers.
 - The exact figures from `coverage` and `cell_count`, where `Axis.even` puts its edges, and which
   error a mistake gets.

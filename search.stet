@@ -4,7 +4,7 @@ must only panic explicitly
 
 import random { Rng }
 
-import ./gallery { Gallery, NotAMerge, Outcome, Rating, RatingError }
+import ./gallery { Champion, Gallery, NotAMerge, Outcome, Rating, RatingError }
 import ./grid { Grid }
 import ./history { Origin }
 import ./payoff { Favoring, Payoff }
@@ -128,26 +128,40 @@ pub fn Search.standings(self) -> List<Standing> {
   })
 }
 
-// Every champion is as likely a parent as any other, whatever its score, since a poor one may be
-// the only way into the cells around it.
 fn breed<T: Owned>(gallery: Gallery<T>, variation: Variation<T>, edit rng: Rng) -> (T, Origin) {
   require not gallery.champions.is_empty()
 
   // The origin is true, in that its variation makes this child from its parents, in their order.
   claim is_child(result.0, result.1, gallery, variation)
 
-  first = gallery.champions.value_at(rng.below(gallery.champions.size))
+  // Each parent has a draw of its own, and no draw is thrown away.
+  claim draw_parent<T>.calls.size == result.1.parents.size
+  claim every i, parent in result.1.parents { draw_parent<T>.calls[i].result?.id == parent }
+
+  first = draw_parent(gallery, edit rng)
   match variation.operator {
     :mutation(vary) => {
       origin = Origin { variation: variation.name, parents: [first.id] }
       (vary(first.candidate, edit rng), origin)
     }
     :crossover(vary) => {
-      second = gallery.champions.value_at(rng.below(gallery.champions.size))
+      second = draw_parent(gallery, edit rng)
       origin = Origin { variation: variation.name, parents: [first.id, second.id] }
       (vary(first.candidate, second.candidate, edit rng), origin)
     }
   }
+}
+
+// Every champion is as likely a parent as any other, whatever its score, since a poor one may be
+// the only way into the cells around it.
+fn draw_parent<T: Owned>(gallery: Gallery<T>, edit rng: Rng) -> read Champion<T> {
+  require not gallery.champions.is_empty()
+
+  claim Rng.below.calls.size == 1
+  claim before Rng.below(_, choices) { choices == gallery.champions.size }
+  claim last Rng.below returned at and identical(result, gallery.champions.value_at(at))
+
+  gallery.champions.value_at(rng.below(gallery.champions.size))
 }
 
 // The claims here and in proved.stet are written in these terms.
