@@ -105,7 +105,7 @@ Merges:
 - A merge is accepted if, and only if, the new grid has the same axes and ends, and no new edges.
 - After it, every champion is one of the old ones, and each old champion's traits select a cell
   whose champion is at least as good. A merge splits no cell and drops none, and one that's refused
-  leaves the map as it was.
+  leaves the map as it was. A merge never panics.
 
 Ancestries:
 - An ancestry has the champion and all of its recorded ancestors, once each and oldest first, and
@@ -141,6 +141,6 @@ variation or `rate` panics. The claims about `seed` and `run` are in proved.stet
 tests/model.tests also compares the map, the ancestries and the standings with a plain model, after
 each step of generated seeds, runs, failed runs and merges.
 
-These are checked on every call, and would panic if they were false: that a merge finds a cell for
-each champion, that a win rate stays between 0 and 1, that there's a variation with a chance of
-being tried, and that the arithmetic in `Axis.even` stays finite.
+These are checked on every call, and would panic if they were false: that a win rate stays between 0
+and 1, that there's a variation with a chance of being tried, and that the arithmetic in `Axis.even`
+stays finite.

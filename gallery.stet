@@ -142,6 +142,7 @@ internal fn Gallery.merge_cells(edit self, take coarser: Grid) fails NotAMerge {
   claim succeeds == (old coarser).is_merge_of(old @grid)
   claim if fails { identical(self, old self) }
   claim if succeeds { identical(@grid, old coarser) and @keeps_best_of(old self) }
+  claim never panics
 
   if not coarser.is_merge_of(@grid) { fail NotAMerge {} }
   entries = replace(edit @champions, Map()).into_list()
