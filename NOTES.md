@@ -7,6 +7,10 @@
   isn't put in the nearest cell, whose ranges would then be untrue of it.
 - **Does an ancestry include the ancestors themselves?** It has each one's score, traits, parents
   and variation, but not the candidate, so that a long search holds only one candidate per cell.
+- **Should a search forget winners that no champion descends from?** It keeps every winner's record,
+  so memory grows with the wins, even on a small grid. Five million wins on 100 cells took 757 MB,
+  and the champions descended from 1 in 40 of them. Dropping the rest would change no ancestry, but
+  would take a sweep now and then.
 
 ## Rules that must always hold
 1. Each champion sits in the one cell that its traits select.
@@ -22,6 +26,7 @@
   the decimal that it prints as, so 0.1 to 0.9 in eight ranges has an edge at exactly 0.3. An end
   that's infinite or NaN is refused.
 - In a merge, a tie goes to the older champion, as if the two had always shared a cell.
+- If several champions share the top score, `best` may return any of them, and not just the oldest.
 - A score or trait that's NaN, or the wrong number of traits, fails the call. An infinite score is
   allowed.
 - A run fails if no seed has won a cell, even if it's asked for no children.
