@@ -22,9 +22,9 @@
 7. Variations that have been paying off are tried more often.
 
 ## Other rules
-- Each edge from `Axis.even` is the float nearest to its exact place. An end of up to 15 digits means
-  the decimal that it prints as, so 0.1 to 0.9 in eight ranges has an edge at exactly 0.3. An end
-  that's infinite or NaN is refused.
+- Each edge from `Axis.even` is the float nearest to its exact place. An end of up to 15 digits
+  means the decimal that it prints as, so 0.1 to 0.9 in eight ranges has an edge at exactly 0.3. An
+  end that's infinite or NaN is refused.
 - In a merge, a tie goes to the older champion, as if the two had always shared a cell.
 - If several champions share the top score, `best` may return any of them, and not just the oldest.
 - A score or trait that's NaN, or the wrong number of traits, fails the call. An infinite score is

@@ -112,8 +112,9 @@ Ancestries:
   nobody else. A record never changes.
 - A seed is recorded with no parents. A child's recorded parents were champions when it was bred,
   and its recorded variation makes it from them, in that order, for some random numbers.
-- Each parent comes from its own call of `rng.below`, over all of the champions. So they're equally
-  likely if that call is fair.
+- Breeding a child takes each parent from its own call of `rng.below`, over all of the champions, so
+  they're equally likely if that call is fair. That a run uses each child that it breeds, and breeds
+  in no other way, is only tested.
 
 Standings:
 - Only a run changes them, so a seed or a merge doesn't. A run that finishes adds one try for each
