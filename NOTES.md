@@ -1,16 +1,7 @@
 # Notes
 
 ## Open questions
-- **What does "merging cells" cover?** It's taken to mean moving one map to a coarser grid, whose
-  cells are made of whole cells of the old one. Combining the maps of two searches isn't offered.
-- **What about a candidate whose traits are outside every range?** It's turned away, and counted. It
-  isn't put in the nearest cell, whose ranges would then be untrue of it.
-- **Does an ancestry include the ancestors themselves?** It has each one's score, traits, parents
-  and variation, but not the candidate, so that a long search holds only one candidate per cell.
-- **Should a search forget winners that no champion descends from?** It keeps every winner's record,
-  so memory grows with the wins, even on a small grid. Five million wins on 100 cells took 757 MB,
-  and the champions descended from 1 in 40 of them. Dropping the rest would change no ancestry, but
-  would take a sweep now and then.
+There are none.
 
 ## Rules that must always hold
 1. Each champion sits in the one cell that its traits select.
@@ -20,16 +11,25 @@
 5. Merging cells keeps the best of their champions.
 6. A champion's ancestry is complete and true, even after its ancestors have been replaced.
 7. Variations that have been paying off are tried more often.
+8. Every child that was handed out is exactly one of waiting, reported or withdrawn. None is lost,
+   and none counts twice.
+9. A refused report or withdrawal changes nothing.
+
+Rules 1 to 7 hold for reported children too.
 
 ## Other rules
 - Each edge from `Axis.even` is the float nearest to its exact place. An end of up to 15 digits
   means the decimal that it prints as, so 0.1 to 0.9 in eight ranges has an edge at exactly 0.3. An
   end that's infinite or NaN is refused.
+- Merging means moving one map to a coarser grid. The maps of two searches can't be combined.
+- A candidate off the grid is turned away, and isn't put in the nearest cell.
+- An ancestry holds no candidates. A search keeps every winner's record, even if no champion
+  descends from it.
 - In a merge, a tie goes to the older champion, as if the two had always shared a cell.
 - If several champions share the top score, `best` may return any of them, and not just the oldest.
 - A score or trait that's NaN, or the wrong number of traits, fails the call. An infinite score is
   allowed.
-- A run fails if no seed has won a cell, even if it's asked for no children.
+- Running or handing out fails if no seed has won a cell, even if it's asked for no children.
 - A child whose rating fails the run isn't counted as a try.
 - Every champion is equally likely to be a parent, whatever its score. A crossover may draw the same
   one twice.
@@ -37,3 +37,18 @@
   into runs.
 - A grid's axes need different names, and so do a search's variations.
 - Seeds don't count toward any variation's standing, and a merge leaves the standings alone.
+- A child that's handed out is bred as in a run, from the champions and chances as they stand.
+  Handing out one and reporting it, over and over, gives exactly the search that a run gives.
+- Each search numbers the children that it hands out from 0, and never reuses a number. A run's
+  children take none. Seeds, runs and merges leave waiting children waiting.
+- A report's ratings take effect in order of number, each against the grid and champions as they
+  are by then, and its outcomes come in the order listed. Only then is a child a try.
+- A reported winner gets its id when it wins. Its ancestry names the parents that it was bred from,
+  even if they've since been replaced or merged away.
+- A withdrawn child is no try, and moves no win rate or chance.
+- A report or withdrawal is refused for its first entry, in the order listed, whose number was never
+  handed out, is no longer waiting or was listed before, or whose rating is faulty. A negative
+  number was never handed out. If an entry's number and rating are both wrong, the error is about
+  its number.
+- Reporting or withdrawing a child stays quick however many are waiting, and keeps no memory for it
+  unless it won.
