@@ -11,6 +11,7 @@ import ./history
 import ./payoff
 import ./search
 import ./variation
+import ./waiting
 
 pub type Axis = grid.Axis
 pub type Cell = grid.Cell
@@ -32,6 +33,10 @@ pub type Search<T: Owned> = search.Search<T>
 pub type SearchError = search.SearchError
 pub type Variation<T: Owned> = variation.Variation<T>
 pub type Operator<T: Owned> = variation.Operator<T>
+
+pub type Child<T: Owned> = waiting.Child<T>
+pub type Children<T: Owned> = waiting.Children<T>
+pub type Waiting<T: Owned> = waiting.Waiting<T>
 
 pub type Favoring = payoff.Favoring
 pub type Memory = payoff.Memory

@@ -9,6 +9,7 @@ import ./grid { Grid }
 import ./history { Origin }
 import ./payoff { Favoring, Payoff }
 import ./variation { Variation }
+import ./waiting { Waiting }
 
 pub type SearchError = no_variations | repeated_variation(Text) | no_champions
 
@@ -23,10 +24,18 @@ pub SearchError is Shown {
 }
 
 // How a variation has done, and its chance of being the next one that's tried.
-pub data Standing { name: Text, payoff: Payoff, chance: F64 }
+pub data Standing {
+  name: Text,
+  payoff: Payoff,
+  chance: F64,
+
+  // These children were handed out, and aren't among its tries.
+  waiting: Int = 0,
+}
 
 pub type Search<T: Owned> {
   pub readonly gallery: Gallery<T>,
+  pub readonly waiting: Waiting<T>,
   variations: List<Variation<T>>,
   payoffs: List<Payoff>,
   favoring: Favoring,
@@ -64,7 +73,13 @@ pub fn Search.new(
   }
 
   payoffs = List.filled(variations.size, Payoff {})
-  Search { gallery: Gallery.new(grid), variations, payoffs, favoring }
+  Search {
+    gallery: Gallery.new(grid),
+    waiting: Waiting.new(variations.size),
+    variations,
+    payoffs,
+    favoring,
+  }
 }
 
 // Offers a starting candidate. More can be added between runs.
@@ -99,6 +114,20 @@ pub fn Search.run<T: Owned, E>(
   }
 }
 
+// Breeds this many children from the champions as they stand, and returns their numbers. They stay
+// in `waiting`, where they can be read, until they're reported or withdrawn.
+pub fn Search.hand_out(edit self, children: Size, edit rng: Rng) -> List<Int> fails SearchError {
+  if @gallery.champions.is_empty() { fail :no_champions }
+  var numbers = List<Int>()
+  for _ in 0..children {
+    chosen = payoff.pick(@payoffs, @favoring.exploration, edit rng)
+    (child, origin) = breed(@gallery, @variations[chosen], edit rng)
+    numbers.push(@waiting.add(child, origin, chosen))
+  }
+
+  numbers
+}
+
 // Moves to a coarser grid, where each cell keeps the best champion of the cells that it's made of.
 // The search can carry on from there.
 pub fn Search.merge_cells(edit self, take coarser: Grid) fails NotAMerge {
@@ -125,6 +154,7 @@ pub fn Search.standings(self) -> List<Standing> {
     name: @variations[i].name,
     payoff: @payoffs[i],
     chance: chances[i],
+    waiting: @waiting.tally(i).waiting,
   })
 }
 

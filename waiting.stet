@@ -1,0 +1,60 @@
+// The children that have been handed out, and are waiting for their ratings.
+
+must only panic explicitly
+
+import sorted { SortedMap }
+
+import ./history { Origin }
+
+// Children are numbered from 0, in the order in which they were handed out. A child's number has
+// nothing to do with the id that it gets if it wins.
+pub data Child<T: Owned> { number: Int, candidate: T, origin: Origin }
+
+// A child, and the position of the variation that bred it.
+internal data Held<T: Owned> { child: Child<T>, variation: Int }
+
+// Where one variation's handed-out children are.
+internal data Tally { waiting: Int = 0 }
+
+pub type Waiting<T: Owned> {
+  // Unlike a Map, this keeps its order and gives memory back as children leave.
+  held: SortedMap<Int, Held<T>> = SortedMap.new(),
+  next_number: Int = 0,
+  tallies: List<Tally>,
+}
+
+internal fn Waiting.new(variations: Size) -> Waiting<T> {
+  Waiting { tallies: List.filled(variations, Tally {}) }
+}
+
+// Returns how many children are waiting.
+pub fn Waiting.count(self) -> Int { @held.size }
+
+// Returns the child with this number, or none if it isn't waiting.
+pub fn Waiting.get(self, number: Int) -> read Child<T>? { (try @held.get(number)).child }
+
+// Goes through the waiting children in order of number, without copying them.
+pub fn Waiting.children(self) -> Children<T> { Children { rest: @held.iter() } }
+
+pub type Children<T: Owned> { rest: sorted.Iter<Int, Held<T>> }
+
+pub Children<T> is Iterator {
+  fn next(edit self) -> read Child<T>? { (try @rest.next()).value.child }
+}
+
+internal fn Waiting.tally(self, variation: Int) -> Tally {
+  proved require 0 <= variation < @tallies.size
+
+  @tallies[variation]
+}
+
+// Returns the child's number.
+internal fn Waiting.add(edit self, take candidate: T, take origin: Origin, variation: Int) -> Int {
+  proved require 0 <= variation < @tallies.size
+
+  number = @next_number
+  _ = @held.put(number, Held { child: Child { number, candidate, origin }, variation })
+  @next_number += 1
+  @tallies[variation].waiting += 1
+  number
+}
