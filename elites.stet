@@ -36,6 +36,9 @@ pub type Operator<T: Owned> = variation.Operator<T>
 
 pub type Child<T: Owned> = waiting.Child<T>
 pub type Children<T: Owned> = waiting.Children<T>
+pub type Mistake = waiting.Mistake
+pub type Refusal = waiting.Refusal
+pub type Verdict = waiting.Verdict
 pub type Waiting<T: Owned> = waiting.Waiting<T>
 
 pub type Favoring = payoff.Favoring

@@ -174,7 +174,7 @@ fn Champion.outranks(self, rival: Champion<T>) -> Bool {
 }
 
 // A champion whose score is NaN could never be beaten, so it would hold its cell for good.
-fn check_rating(rating: Rating, grid: Grid) fails RatingError {
+internal fn check_rating(rating: Rating, grid: Grid) fails RatingError {
   if rating.score.is_nan() { fail :nan_score }
   if rating.traits.size != grid.axes.size { fail :wrong_trait_count(rating.traits.size) }
   if rating.traits.find_where(value => value.is_nan()) is some(i) {

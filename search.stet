@@ -9,7 +9,7 @@ import ./grid { Grid }
 import ./history { Origin }
 import ./payoff { Favoring, Payoff }
 import ./variation { Variation }
-import ./waiting { Waiting }
+import ./waiting { Child, Held, Refusal, Verdict, Waiting }
 
 pub type SearchError = no_variations | repeated_variation(Text) | no_champions
 
@@ -47,7 +47,7 @@ pub type Search<T: Owned> {
 
   // What `seed` and `run` do with each rating is claimed in proved.stet.
   claim every pub method except [merge_cells] { @gallery.improves_on(old @gallery) }
-  claim every pub method except [run] { identical(@payoffs, old @payoffs) }
+  claim every pub method except [run, report] { identical(@payoffs, old @payoffs) }
   claim every pub method {
     identical(@variations, old @variations) and identical(@favoring, old @favoring)
   }
@@ -126,6 +126,41 @@ pub fn Search.hand_out(edit self, children: Size, edit rng: Rng) -> List<Int> fa
   }
 
   numbers
+}
+
+// Takes ratings for waiting children, and returns their outcomes in the order listed. The ratings
+// take effect in order of number, so it doesn't matter which worker finished first. If any entry is
+// wrong, nothing changes.
+pub fn Search.report(edit self, verdicts: [Verdict]) -> List<Outcome> fails Refusal {
+  var listed = Set<Int>()
+  for verdict in verdicts {
+    @waiting.check_off(verdict.number, edit listed)
+    rating = verdict.rating else continue
+    gallery.check_rating(rating, @gallery.grid) catch error {
+      fail Refusal { number: verdict.number, mistake: :bad_rating(error) }
+    }
+  }
+
+  var order = List.filled_by(verdicts.size, at => at)
+  order.sort_by_int(at => verdicts[at].number)
+  var outcomes = List.filled(verdicts.size, Outcome.unfit)
+  for at in order { outcomes[at] = @settle(verdicts[at]) }
+  outcomes
+}
+
+// Judges a waiting child against the gallery as it is now, and counts the try.
+fn Search.settle(edit self, verdict: Verdict) -> Outcome {
+  Held { child, variation } = @waiting.release(verdict.number)
+  Child { candidate, origin, .. } = take child
+  outcome = match verdict.rating {
+    some(rating) => @gallery.offer(candidate, rating, origin) catch _ {
+      panic("a report's ratings are checked first")
+    }
+    none => Outcome.unfit
+  }
+
+  @payoffs[variation].record(outcome, @favoring.memory)
+  outcome
 }
 
 // Moves to a coarser grid, where each cell keeps the best champion of the cells that it's made of.

@@ -4,11 +4,31 @@ must only panic explicitly
 
 import sorted { SortedMap }
 
+import ./gallery { Rating, RatingError }
 import ./history { Origin }
 
 // Children are numbered from 0, in the order in which they were handed out. A child's number has
 // nothing to do with the id that it gets if it wins.
 pub data Child<T: Owned> { number: Int, candidate: T, origin: Origin }
+
+// One entry of a report. A rating of none marks the child as unfit.
+pub data Verdict { number: Int, rating: Rating? }
+
+pub type Mistake = never_handed_out | no_longer_waiting | listed_twice | bad_rating(RatingError)
+
+// The first entry of a report or a withdrawal that's wrong.
+pub data Refusal { number: Int, mistake: Mistake }
+
+pub Refusal is Shown {
+  fn text(self) -> Text {
+    match @mistake {
+      :never_handed_out => "child {@number} was never handed out"
+      :no_longer_waiting => "child {@number} is no longer waiting"
+      :listed_twice => "child {@number} is listed twice"
+      :bad_rating(error) => "child {@number} has a faulty rating: {error}"
+    }
+  }
+}
 
 // A child, and the position of the variation that bred it.
 internal data Held<T: Owned> { child: Child<T>, variation: Int }
@@ -57,4 +77,18 @@ internal fn Waiting.add(edit self, take candidate: T, take origin: Origin, varia
   @next_number += 1
   @tallies[variation].waiting += 1
   number
+}
+
+// Checks the next number of a report or a withdrawal, and adds it to those that have been listed.
+internal fn Waiting.check_off(self, number: Int, edit listed: Set<Int>) fails Refusal {
+  if not 0 <= number < @next_number { fail Refusal { number, mistake: :never_handed_out } }
+  if not @held.has(number) { fail Refusal { number, mistake: :no_longer_waiting } }
+  if not listed.add(number) { fail Refusal { number, mistake: :listed_twice } }
+}
+
+// Gives up a child whose rating has come.
+internal fn Waiting.release(edit self, number: Int) -> Held<T> {
+  held = @held.remove(number) else panic("only a waiting child is released")
+  @tallies[held.variation].waiting -= 1
+  held
 }

@@ -1,14 +1,18 @@
 // Hands children out, and takes their ratings back later.
 import random { Rng }
 
-import elites { Axis, Grid, Origin, Rating, Search, Variation }
+import elites { Axis, Favoring, Grid, Mistake, Origin, Rating, Refusal, Search, Variation, Verdict }
 
 import ./bits { rate, seeded_search }
+
+const nan = 0.0 / 0.0
 
 // Each child is a fresh random number, so that it can be told from the others.
 fn draw(_parent: u64, edit rng: Rng) -> u64 { rng.next() }
 
 fn at(score: F64, place: F64) -> Rating { Rating { score, traits: [place] } }
+
+fn rated(number: Int, rating: Rating?) -> Verdict { Verdict { number, rating } }
 
 fn grid_of(edges: [F64]) -> Grid { Grid.new([Axis.new("place", edges)]) }
 
@@ -30,6 +34,10 @@ fn waiting_numbers<T: Owned>(search: Search<T>) -> List<Int> {
 
 fn champion_ids(search: Search<u64>) -> List<Int> {
   search.gallery.champions.map((_, champion) => Int(champion.id)).sorted()
+}
+
+fn ancestor_ids(search: Search<u64>, range: Int) -> List<Int> {
+  search.gallery.ancestry([range]).map(ancestor => Int(ancestor.id))
 }
 
 test "children that are handed out wait, and aren't tries" {
@@ -59,7 +67,7 @@ test "handing out needs a champion, even for no children" {
 // With an exploration of 1 and unfit children, a run moves no chance and no champion either.
 test "a batch has the children that a run would breed from the same champions" (seed: Int) {
   variations = [Variation.mutation("flip", bits.flip), Variation.crossover("splice", bits.splice)]
-  var search = Search<u8>.new(bits.grid_of(9), variations, elites.Favoring { exploration: 1.0 })
+  var search = Search<u8>.new(bits.grid_of(9), variations, Favoring { exploration: 1.0 })
   for byte in [u8(0x01), 0x33, 0xfe] { search.seed(byte, rate) }
 
   var run = copy search, run_rng = random.new(seed), bred = List<u8>()
@@ -75,6 +83,134 @@ test "a batch has the children that a run would breed from the same champions" (
   expect rng.next() == run_rng.next()
 }
 
+test "a report gives each child's outcome in the order listed, and counts its try" {
+  var search = with_waiting(4)
+  outcomes = search.report([
+    rated(3, none),
+    rated(2, at(9.0, 3.5)),
+    rated(1, at(5.0, 0.2)),
+    rated(0, at(1.0, 1.5)),
+  ])
+
+  expect outcomes == [:unfit, :off_grid, :no_better, :discovered]
+  expect search.gallery.coverage() == 2.0 / 3.0
+  standing = search.standings()[0]
+  payoff = standing.payoff
+  expect payoff.tries == 4 and payoff.wins == 1 and payoff.off_grid == 1 and payoff.unfit == 1
+  expect standing.waiting == 0 and (payoff.recent_win_rate - 0.4).abs() < 1e-12
+}
+
+test "within a report, ratings take effect in order of number" {
+  var search = with_waiting(3)
+  winner = search.waiting.get(1)?.candidate
+  outcomes = search.report([rated(2, at(8.0, 1.5)), rated(1, at(8.0, 1.2)), rated(0, at(7.0, 1.9))])
+  expect outcomes == [:no_better, :improved, :discovered]
+  expect search.gallery.champions[[1]].candidate == winner and search.gallery.champions[[1]].id == 2
+}
+
+test "an earlier report takes effect first, whatever its numbers" {
+  var search = with_waiting(3)
+  winner = search.waiting.get(2)?.candidate
+  expect search.report([rated(2, at(8.0, 1.5))]) == [:discovered]
+  expect search.report([rated(1, at(8.0, 1.2)), rated(0, at(7.0, 1.9))]) == [:no_better, :no_better]
+  expect search.gallery.champions[[1]].candidate == winner and search.gallery.champions[[1]].id == 1
+}
+
+test "a winner's ancestry names a parent that was replaced while it waited" {
+  var search = with_waiting(1)
+  expect search.seed(1, _ => at(6.0, 0.5)) == :improved and champion_ids(search) == [1]
+  expect search.report([rated(0, at(2.0, 2.5))]) == [:discovered]
+  expect search.gallery.champions[[2]].id == 2 and ancestor_ids(search, 2) == [0, 2]
+  expect search.gallery.ancestry([2])[1].origin == Origin { variation: "draw", parents: [0] }
+}
+
+test "a child that waits through a merge is judged on the coarser grid" {
+  var search = with_waiting(2)
+  search.seed(1, _ => at(9.0, 1.5))
+  search.merge_cells(grid_of([0.0, 2.0, 3.0]))
+  expect champion_ids(search) == [1] and waiting_numbers(search) == [0, 1]
+  expect search.report([rated(0, at(7.0, 0.5)), rated(1, at(10.0, 0.1))]) == [:no_better, :improved]
+  expect search.gallery.champions[[0]].id == 2 and ancestor_ids(search, 0) == [0, 2]
+}
+
+test "a report with a mistake is refused whole" {
+  (second, mistake) = each(
+    (rated(1, at(nan, 0.5)), Mistake.bad_rating(:nan_score)),
+    (rated(1, at(1.0, nan)), Mistake.bad_rating(:nan_trait("place"))),
+    (
+      rated(1, Rating { score: 1.0, traits: [0.5, 0.5] }),
+      Mistake.bad_rating(:wrong_trait_count(2)),
+    ),
+    (rated(0, at(6.0, 0.5)), Mistake.listed_twice),
+    (rated(0, at(nan, 0.5)), Mistake.listed_twice),
+    (rated(7, at(6.0, 0.5)), Mistake.never_handed_out),
+    (rated(3, none), Mistake.never_handed_out),
+    (rated(-1, none), Mistake.never_handed_out),
+  )
+
+  var search = with_waiting(3), refusal: Refusal? = none
+  _ = search.report([rated(0, at(6.0, 0.5)), second]) catch e { refusal = e }
+  expect refusal == Refusal { number: second.number, mistake }
+  expect waiting_numbers(search) == [0, 1, 2] and champion_ids(search) == [0]
+  expect search.standings() == with_waiting(3).standings()
+
+  expect search.report([rated(0, at(6.0, 0.5))]) == [:improved]
+  expect search.report([rated(0, at(6.0, 0.5))]) fails Refusal {
+    number: 0,
+    mistake: :no_longer_waiting,
+  }
+}
+
+test "a refusal is for the first wrong entry in the order listed" {
+  var search = with_waiting(3)
+  expect search.report([rated(7, at(6.0, 0.5)), rated(1, at(nan, 0.5))]) fails Refusal {
+    number: 7,
+    mistake: :never_handed_out,
+  }
+
+  expect search.report([rated(2, at(nan, 0.5)), rated(-1, none)]) fails Refusal {
+    number: 2,
+    mistake: :bad_rating(:nan_score),
+  }
+
+  // Of a repeated number, it's the second entry that's wrong.
+  expect search.report([rated(0, none), rated(7, none), rated(0, none)]) fails Refusal {
+    number: 7,
+    mistake: :never_handed_out,
+  }
+}
+
+test "an empty report needs no champion" {
+  var search = unseeded()
+  expect search.report([]).is_empty()
+}
+
+fn rate_harshly(byte: u8) -> Rating? {
+  if byte % 7 == 3 { return none }
+  if byte % 5 == 1 { at(1.0, 99.0) } else { rate(byte) }
+}
+
+test "handing out and reporting one child at a time gives the search that a run gives" {
+  seed = each(0..5)
+  var run = seeded_search(), run_rng = random.new(seed)
+  run.run(1000, edit run_rng, rate_harshly)
+  expect run.standings().all(it => it.payoff.unfit > 0 and it.payoff.off_grid > 0)
+
+  var search = seeded_search(), rng = random.new(seed)
+  for number in 0..1000 {
+    expect search.hand_out(1, edit rng) == [number]
+    child = try search.waiting.get(number)
+    _ = search.report([rated(number, rate_harshly(child.candidate))])
+  }
+
+  expect search.gallery.champions.entry_list() == run.gallery.champions.entry_list()
+  for cell, _ in run.gallery.champions {
+    expect search.gallery.ancestry(cell) == run.gallery.ancestry(cell)
+  }
+
+  expect search.standings() == run.standings() and rng.next() == run_rng.next()
+}
+
 // It can't be copied, compared or printed.
 unique type Casting { generation: Int }
 
@@ -82,11 +218,13 @@ fn recast(parent: Casting, edit _rng: Rng) -> Casting {
   Casting { generation: parent.generation + 1 }
 }
 
-test "a candidate that can't be copied can be handed out" {
+test "a candidate that can't be copied can be handed out, and can win" {
   var search = Search<Casting>.new(grid_of([0.0, 1.0]), [Variation.mutation("recast", recast)])
   var rng = random.new(1)
   search.seed(Casting { generation: 0 }, _ => at(0.0, 0.5))
   expect search.hand_out(2, edit rng) == [0, 1]
   expect search.waiting.get(1)?.candidate.generation == 1
   for child in search.waiting.children() { expect child.candidate.generation == 1 }
+  expect search.report([rated(1, at(1.0, 0.5))]) == [:improved]
+  expect search.gallery.best()?.candidate.generation == 1
 }

@@ -1,7 +1,7 @@
 // What a user is told about each mistake. The culprit is never the first axis or variation.
 import random
 
-import elites { Axis, Grid, Rating, Search, Variation }
+import elites { Axis, Grid, Rating, Search, Variation, Verdict }
 
 import ./bits { flip, rate, splice }
 
@@ -57,4 +57,22 @@ test "a faulty rating's message says which part is wrong" {
   expect message_of(() => {
     search.seed(0, _ => Rating { score: 0.0, traits: [0.0, 0.0, 0.0] })
   }) == "a rating needs one trait for each axis, but it has 3"
+}
+
+test "a refused report's message says which child is wrong, and how" {
+  var search = new_search([Variation.mutation("Flip", flip)]), rng = random.new(1)
+  search.seed(0, _ => Rating { score: 0.0, traits: [0.0, 0.0] })
+  _ = search.hand_out(3, edit rng)
+  _ = search.report([Verdict { number: 1, rating: none }])
+  (number, message) = each(
+    (3, "child 3 was never handed out"),
+    (1, "child 1 is no longer waiting"),
+    (0, "child 0 is listed twice"),
+    (2, "child 2 has a faulty rating: a candidate's Tilt isn't a number"),
+  )
+
+  faulty = Verdict { number, rating: Rating { score: 0.0, traits: [0.0, nan] } }
+  expect message_of(() => {
+    _ = search.report([Verdict { number: 0, rating: none }, faulty])
+  }) == message
 }
