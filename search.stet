@@ -31,6 +31,7 @@ pub data Standing {
 
   // These children were handed out, and aren't among its tries.
   waiting: Int = 0,
+  withdrawn: Int = 0,
 }
 
 pub type Search<T: Owned> {
@@ -163,6 +164,10 @@ fn Search.settle(edit self, verdict: Verdict) -> Outcome {
   outcome
 }
 
+// Drops waiting children that will never be rated. They count as no try. If any number is wrong,
+// nothing changes.
+pub fn Search.withdraw(edit self, numbers: [Int]) fails Refusal { @waiting.withdraw(numbers) }
+
 // Moves to a coarser grid, where each cell keeps the best champion of the cells that it's made of.
 // The search can carry on from there.
 pub fn Search.merge_cells(edit self, take coarser: Grid) fails NotAMerge {
@@ -190,6 +195,7 @@ pub fn Search.standings(self) -> List<Standing> {
     payoff: @payoffs[i],
     chance: chances[i],
     waiting: @waiting.tally(i).waiting,
+    withdrawn: @waiting.tally(i).withdrawn,
   })
 }
 

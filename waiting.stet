@@ -34,7 +34,7 @@ pub Refusal is Shown {
 internal data Held<T: Owned> { child: Child<T>, variation: Int }
 
 // Where one variation's handed-out children are.
-internal data Tally { waiting: Int = 0 }
+internal data Tally { waiting: Int = 0, withdrawn: Int = 0 }
 
 pub type Waiting<T: Owned> {
   // Unlike a Map, this keeps its order and gives memory back as children leave.
@@ -86,9 +86,18 @@ internal fn Waiting.check_off(self, number: Int, edit listed: Set<Int>) fails Re
   if not listed.add(number) { fail Refusal { number, mistake: :listed_twice } }
 }
 
-// Gives up a child whose rating has come.
+// Gives up a child that has been reported or withdrawn.
 internal fn Waiting.release(edit self, number: Int) -> Held<T> {
   held = @held.remove(number) else panic("only a waiting child is released")
   @tallies[held.variation].waiting -= 1
   held
+}
+
+internal fn Waiting.withdraw(edit self, numbers: [Int]) fails Refusal {
+  var listed = Set<Int>()
+  for number in numbers { @check_off(number, edit listed) }
+  for number in numbers {
+    variation = @release(number).variation
+    @tallies[variation].withdrawn += 1
+  }
 }

@@ -180,9 +180,36 @@ test "a refusal is for the first wrong entry in the order listed" {
   }
 }
 
-test "an empty report needs no champion" {
+test "an empty report or withdrawal needs no champion" {
   var search = unseeded()
   expect search.report([]).is_empty()
+  expect search.withdraw([]) succeeds
+}
+
+test "a withdrawn child stops waiting, and is no try" {
+  var search = with_waiting(3), rng = random.new(2)
+  search.withdraw([1])
+  standing = search.standings()[0]
+  expect waiting_numbers(search) == [0, 2] and standing.waiting == 2 and standing.withdrawn == 1
+  expect standing.payoff.tries == 0 and standing.payoff.recent_win_rate == 1.0
+
+  expect search.report([rated(1, none)]) fails Refusal { number: 1, mistake: :no_longer_waiting }
+  expect search.withdraw([2, 1]) fails Refusal { number: 1, mistake: :no_longer_waiting }
+  expect waiting_numbers(search) == [0, 2]
+
+  search.run(10, edit rng, _ => at(1.0, 1.5))
+  expect search.standings()[0].payoff.tries == 10 and waiting_numbers(search) == [0, 2]
+  expect search.hand_out(1, edit rng) == [3]
+}
+
+test "a withdrawal with a mistake is refused whole, for its first wrong number" {
+  var search = with_waiting(3)
+  _ = search.report([rated(1, none)])
+  before = search.standings()
+  expect search.withdraw([2, 3, 1]) fails Refusal { number: 3, mistake: :never_handed_out }
+  expect search.withdraw([2, 1, -1]) fails Refusal { number: 1, mistake: :no_longer_waiting }
+  expect search.withdraw([0, 2, 2, 0]) fails Refusal { number: 2, mistake: :listed_twice }
+  expect waiting_numbers(search) == [0, 2] and search.standings() == before
 }
 
 fn rate_harshly(byte: u8) -> Rating? {
