@@ -4,8 +4,8 @@
 import random { Rng }
 
 import elites {
-  Ancestor, Axis, Favoring, Grid, Id, NotAMerge, Origin, Outcome, Rating, Search, SearchError,
-  Variation,
+  Ancestor, Axis, Favoring, Grid, Id, Mistake, NotAMerge, Origin, Outcome, Rating, Refusal, Search,
+  SearchError, Variation, Verdict,
 }
 
 // A candidate says how it was really made, and has a tag that tells it from any other.
@@ -48,9 +48,23 @@ type Ranges = Int where 1 <= it <= 4
 
 data Mark { score: Score, place: Place }
 
+// Most generated entries name a waiting child by its place among them, so that a list of several
+// is often accepted. The others give a plain number, which is often wrong.
+type Pick = oldest(u8) | newest(u8) | number(Place)
+type Answer = marked(Mark?) | nan_score | two_traits
+data Entry { pick: Pick, answer: Answer }
+type BatchSize = Int where 0 <= it <= 12
+
 // A mark of none is an unfit candidate. A run breeds a child for each of its marks, and a failed
 // one goes on to breed one more, which can't be rated.
-type Step = seed(Mark?) | run(List<Mark?>) | failed_run(List<Mark?>) | merge(Ranges)
+type Step =
+  | seed(Mark?)
+  | run(List<Mark?>)
+  | failed_run(List<Mark?>)
+  | merge(Ranges)
+  | hand_out(BatchSize)
+  | report(List<Entry>)
+  | withdraw(List<Pick>)
 
 data GaveUp {}
 
@@ -60,10 +74,27 @@ fn rating_of(mark: Mark?) -> Rating? {
   mark.map(it => Rating { score: it.score.value, traits: [F64(it.place)] })
 }
 
+fn rating_for(answer: Answer) -> Rating? {
+  match answer {
+    :nan_score => Rating { score: 0.0 / 0.0, traits: [1.0] }
+    :two_traits => Rating { score: 1.0, traits: [1.0, 1.0] }
+    :marked(mark) => rating_of(mark)
+  }
+}
+
+type Fate = waiting | reported | withdrawn
+data HandedOut { candidate: Tagged, fate: Fate = :waiting }
+
 data Winner { candidate: Tagged, mark: Mark }
 
-// A winner's position is its id, and it stays in the list after it has been replaced.
-type Model { ranges: Ranges = 4, winners: List<Winner> = [], tries: List<(Text, Outcome)> = [] }
+// A winner's position is its id, and it stays in the list after it has been replaced. Likewise a
+// handed-out child's position is its number.
+type Model {
+  ranges: Ranges = 4,
+  winners: List<Winner> = [],
+  tries: List<(Text, Outcome)> = [],
+  handed_out: List<HandedOut> = [],
+}
 
 fn Model.range_of(self, place: Place) -> Int { min(place * @ranges / 4, @ranges - 1) }
 
@@ -122,6 +153,46 @@ fn Model.outcomes_of(self, name: Str) -> List<Outcome> {
   @tries.filter(it => it.0 == name).map(it => it.1)
 }
 
+fn Model.waiting(self) -> List<Int> {
+  List.filled_by(@handed_out.size, it => it).filter(it => @handed_out[it].fate == :waiting)
+}
+
+fn Model.numbers_of(self, picks: [Pick]) -> List<Int> {
+  var left = @waiting(), numbers = List<Int>()
+  for pick in picks {
+    numbers.push(match pick {
+      :number(number) => number
+      :oldest(skip) if not left.is_empty() => left.remove(Int(skip) % left.size)
+      :newest(skip) if not left.is_empty() => left.remove(left.size - 1 - Int(skip) % left.size)
+      else => @handed_out.size
+    })
+  }
+
+  numbers
+}
+
+// A withdrawal has no answers.
+fn Model.refusal(self, numbers: [Int], answers: [Answer]) -> Refusal? {
+  for i, number in numbers {
+    child = @handed_out.get(number) else return Refusal { number, mistake: :never_handed_out }
+    if child.fate != :waiting { return Refusal { number, mistake: :no_longer_waiting } }
+    if numbers[..i].has(number) { return Refusal { number, mistake: :listed_twice } }
+    mistake: Mistake = match answers.get(i) {
+      some(:nan_score) => :bad_rating(:nan_score)
+      some(:two_traits) => :bad_rating(:wrong_trait_count(2))
+      else => continue
+    }
+
+    return Refusal { number, mistake }
+  }
+
+  none
+}
+
+fn Model.count_of(self, name: Str, fate: Fate) -> Int {
+  @handed_out.count(it => it.candidate.variation == name and it.fate == fate)
+}
+
 // The tries that first fill the memory count alike, with one imagined win before them. Each later
 // one takes its share from all that came before.
 fn win_rate(outcomes: [Outcome], memory: Int) -> F64 {
@@ -151,6 +222,21 @@ fn expect_same_map(search: Search<Tagged>, model: Model) {
   }
 }
 
+fn expect_same_waiting(search: Search<Tagged>, model: Model) {
+  expect search.waiting.children().map(child => child.number) == model.waiting()
+  expect search.waiting.count() == model.waiting().size
+  for number, expected in model.handed_out {
+    expect (search.waiting.get(number) is not none) == (expected.fate == :waiting)
+  }
+
+  for child in search.waiting.children() {
+    candidate = model.handed_out[child.number].candidate
+    parents = candidate.parents.map(tag => model.id_of(tag))
+    expect child.candidate == candidate and search.waiting.get(child.number) == child
+    expect child.origin == Origin { variation: candidate.variation, parents }
+  }
+}
+
 fn expect_same_standings(search: Search<Tagged>, model: Model, favoring: Favoring) {
   standings = search.standings()
   expect standings.map(it => it.name) == names
@@ -162,6 +248,8 @@ fn expect_same_standings(search: Search<Tagged>, model: Model, favoring: Favorin
     expect standing.payoff.wins == outcomes.count(it => it is :discovered | :improved)
     expect standing.payoff.off_grid == outcomes.count(it => it is :off_grid)
     expect standing.payoff.unfit == outcomes.count(it => it is :unfit)
+    expect standing.waiting == model.count_of(standing.name, :waiting)
+    expect standing.withdrawn == model.count_of(standing.name, :withdrawn)
     expect (standing.payoff.recent_win_rate - rates[i]).abs() < 1e-12
     earned = if total == 0.0 { 1.0 / 3.0 } else { rates[i] / total }
     chance = favoring.exploration / 3.0 + (1.0 - favoring.exploration) * earned
@@ -208,6 +296,58 @@ fn run_both(
   }
 }
 
+fn hand_out_both(edit search: Search<Tagged>, edit model: Model, edit rng: Rng, children: Size) {
+  if model.winners.is_empty() {
+    expect search.hand_out(children, edit rng) fails :no_champions
+    return
+  }
+
+  numbers = search.hand_out(children, edit rng)
+  expect numbers == List.filled_by(children, i => model.handed_out.size + i)
+  for number in numbers {
+    child = search.waiting.get(number) else panic("a new child is waiting")
+    expect child.candidate.parents.all(tag => model.champions().has(model.id_of(tag)))
+    model.handed_out.push(HandedOut { candidate: child.candidate })
+  }
+}
+
+fn report_both(edit search: Search<Tagged>, edit model: Model, entries: [Entry]) {
+  numbers = model.numbers_of(entries.map(it => it.pick))
+  answers = entries.map(it => it.answer)
+  verdicts = List.filled_by(entries.size, i => Verdict {
+    number: numbers[i],
+    rating: rating_for(answers[i]),
+  })
+
+  refusal = model.refusal(numbers, answers)
+  outcomes = search.report(verdicts) catch e {
+    expect refusal == e
+    return
+  }
+
+  expect refusal is none and outcomes.size == entries.size
+  for number in 0..model.handed_out.size {
+    i = numbers.find(number) else continue
+    candidate = model.handed_out[number].candidate
+    :marked(mark) = answers[i] else panic("a faulty rating is refused")
+    expect outcomes[i] == model.offer(candidate, mark)
+    model.tries.push((candidate.variation else panic("a child has a variation"), outcomes[i]))
+    model.handed_out[number].fate = :reported
+  }
+}
+
+fn withdraw_both(edit search: Search<Tagged>, edit model: Model, picks: [Pick]) {
+  numbers = model.numbers_of(picks)
+  refusal = model.refusal(numbers, [])
+  search.withdraw(numbers) catch e {
+    expect refusal == e
+    return
+  }
+
+  expect refusal is none
+  for number in numbers { model.handed_out[number].fate = :withdrawn }
+}
+
 fn follow(steps: [Step], favoring: Favoring, seed: Int) {
   var search = Search<Tagged>.new(grid_of(4), variations(), favoring), model = Model {}
   var rng = random.new(seed)
@@ -224,9 +364,13 @@ fn follow(steps: [Step], favoring: Favoring, seed: Int) {
         model.ranges = ranges
       }
       :merge(ranges) => expect search.merge_cells(grid_of(ranges)) fails NotAMerge {}
+      :hand_out(children) => hand_out_both(edit search, edit model, edit rng, children)
+      :report(entries) => report_both(edit search, edit model, entries)
+      :withdraw(picks) => withdraw_both(edit search, edit model, picks)
     }
 
     expect_same_map(search, model)
+    expect_same_waiting(search, model)
     expect_same_standings(search, model, favoring)
   }
 }
@@ -255,4 +399,44 @@ test "a long search agrees with a plain list of its winners" {
   steps += [:run(marks[..15]), :merge(3), :failed_run(marks[15..30]), :merge(2), :merge(4)]
   steps += [:run(marks[30..]), :merge(1), :run(marks)]
   follow(steps + seeds, Favoring { memory: each(1, 5, 1000), exploration: 0.4 }, seed)
+}
+
+// With these, a generated step always has champions, and children waiting from several batches.
+test "a search with children waiting agrees with a plain list" (steps: List<Step>, seed: Int) {
+  start: List<Step> = [
+    :seed(Mark { score: :costly, place: 1 }),
+    :hand_out(8),
+    :seed(Mark { score: :cheap, place: 3 }),
+    :hand_out(12),
+  ]
+
+  follow(start + steps, Favoring { memory: 3 }, seed)
+}
+
+fn any_mark(edit rng: Rng) -> Mark? {
+  if rng.below(8) == 0 { return none }
+  Mark { score: Score.all[rng.below(Score.all.size)], place: rng.below(7) - 1 }
+}
+
+// Generated reports are often refused. These mostly aren't, and they mix batches that have waited
+// through seeds, runs and merges.
+test "a long search in batches agrees with a plain list" {
+  seed = each(0..12)
+  var steps: List<Step> = [:seed(Mark { score: :lowest, place: 1 })], rng = random.new(seed)
+  for round in 0..12 {
+    steps += [:hand_out(12), :seed(any_mark(edit rng)), :run([any_mark(edit rng)])]
+    if round % 4 == 2 {
+      steps.push(:merge(if round == 2 { 2 } else { 1 }))
+    }
+
+    entries = List.filled_by(8, _ => Entry {
+      pick: :oldest(u8(rng.below(256))),
+      answer: :marked(any_mark(edit rng)),
+    })
+
+    steps += [:report(entries + [Entry { pick: :newest(0), answer: :nan_score }]), :report(entries)]
+    steps.push(:withdraw([:newest(3), :oldest(1)]))
+  }
+
+  follow(steps, Favoring { memory: each(1, 5, 1000), exploration: 0.4 }, seed)
 }
