@@ -5,7 +5,7 @@ import random { Rng }
 
 import ./elites {
   Ancestor, Cell, Champion, Favoring, Gallery, Grid, Origin, Outcome, Rating, Search, Standing,
-  Variation,
+  Variation, Verdict,
 }
 import ./gallery { coverage_never_shrinks, is_usable }
 import ./payoff { Payoff }
@@ -84,6 +84,16 @@ pub fn run_text(edit search: Search<Text>, children: Size, edit rng: Rng) {
 
   search.run(children, edit rng, text => Judge.rate(text))
 }
+
+pub fn hand_out_text(edit search: Search<Text>, children: Size, edit rng: Rng) -> List<Int> {
+  search.hand_out(children, edit rng)
+}
+
+pub fn report_text(edit search: Search<Text>, verdicts: [Verdict]) -> List<Outcome> {
+  search.report(verdicts)
+}
+
+pub fn withdraw_text(edit search: Search<Text>, numbers: [Int]) { search.withdraw(numbers) }
 
 pub fn merge_text(edit search: Search<Text>, coarser: Grid) { search.merge_cells(coarser) }
 

@@ -4,7 +4,9 @@ must only panic explicitly
 
 import random { Rng }
 
-import ./gallery { Champion, Gallery, NotAMerge, Outcome, Rating, RatingError }
+import ./gallery {
+  Champion, Gallery, NotAMerge, Outcome, Rating, RatingError, check_rating, is_usable,
+}
 import ./grid { Grid }
 import ./history { Origin }
 import ./payoff { Favoring, Payoff }
@@ -46,9 +48,24 @@ pub type Search<T: Owned> {
   // A win is credited to the variation that the winner's ancestry names.
   claim every i, payoff in @payoffs { payoff.wins == @gallery.wins_by(@variations[i].name) }
 
+  // A waiting child's try will go to the variation that its origin names, and its parents are still
+  // on record.
+  claim @waiting.variation_count() == @variations.size
+  claim every number: Int {
+    if @waiting.held_as(number) is some(held) {
+      @variations.get(held.variation) is some(variation)
+        and held.child.origin.variation == variation.name
+        and every parent in held.child.origin.parents { @gallery.has_had(parent) }
+    }
+  }
+
   // What `seed` and `run` do with each rating is claimed in proved.stet.
   claim every pub method except [merge_cells] { @gallery.improves_on(old @gallery) }
   claim every pub method except [run, report] { identical(@payoffs, old @payoffs) }
+  claim every pub method except [hand_out, report, withdraw] { identical(@waiting, old @waiting) }
+  claim every pub method except [seed, run, report, merge_cells] {
+    identical(@gallery, old @gallery)
+  }
   claim every pub method {
     identical(@variations, old @variations) and identical(@favoring, old @favoring)
   }
@@ -62,6 +79,8 @@ pub fn Search.new(
   claim if succeeds {
     identical(result.gallery.grid, old grid)
       and result.gallery.champions.is_empty()
+      and result.waiting.count() == 0
+      and result.waiting.handed_out() == 0
       and identical(result.variations, old variations)
       and identical(result.favoring, favoring)
       and every payoff in result.payoffs { identical(payoff, Payoff {}) }
@@ -118,6 +137,35 @@ pub fn Search.run<T: Owned, E>(
 // Breeds this many children from the champions as they stand, and returns their numbers. They stay
 // in `waiting`, where they can be read, until they're reported or withdrawn.
 pub fn Search.hand_out(edit self, children: Size, edit rng: Rng) -> List<Int> fails SearchError {
+  spec first = (old @waiting).handed_out()
+
+  claim fails == @gallery.champions.is_empty()
+  claim if fails { identical(self, old self) }
+  claim @waiting.withdrawn() == (old @waiting).withdrawn()
+  claim if succeeds {
+    result.size == children
+      and @waiting.handed_out() == first + children
+      and every i, number in result { number == first + i and @waiting.has(number) }
+  }
+
+  // The children that were handed out before stay as they were, whether they're waiting or not.
+  claim every number: Int {
+    if number < first {
+      identical(@waiting.held_as(number), (old @waiting).held_as(number))
+    }
+  }
+
+  // A new child's origin says how it was really made, and with the settings that the search was
+  // given.
+  claim before Waiting<T>.add(_, child, origin, variation) {
+    (old self).variations.get(variation) is some(chosen)
+      and is_child(child, origin, old @gallery, chosen)
+  }
+
+  claim before payoff.pick(payoffs, exploration, _) {
+    identical(payoffs, old @payoffs) and identical(exploration, old @favoring.exploration)
+  }
+
   if @gallery.champions.is_empty() { fail :no_champions }
   var numbers = List<Int>()
   for _ in 0..children {
@@ -133,24 +181,137 @@ pub fn Search.hand_out(edit self, children: Size, edit rng: Rng) -> List<Int> fa
 // take effect in order of number, so it doesn't matter which worker finished first. If any entry is
 // wrong, nothing changes.
 pub fn Search.report(edit self, verdicts: [Verdict]) -> List<Outcome> fails Refusal {
-  var listed = Set<Int>()
-  for verdict in verdicts {
-    @waiting.check_off(verdict.number, edit listed)
-    rating = verdict.rating else continue
-    gallery.check_rating(rating, @gallery.grid) catch error {
-      fail Refusal { number: verdict.number, mistake: :bad_rating(error) }
+  spec earlier = old self
+  spec numbers = numbers_of(verdicts)
+
+  claim succeeds == earlier.accepts(verdicts)
+  claim if fails { identical(self, earlier) }
+
+  // The listed children stop waiting, and each is one try.
+  claim @waiting.withdrawn() == earlier.waiting.withdrawn()
+  claim if succeeds {
+    @waiting.is_without(earlier.waiting, numbers) and @tries() == earlier.tries() + verdicts.size
+  }
+
+  // No child that earns a cell is turned away.
+  claim if succeeds {
+    every verdict in verdicts { @has_match_for(verdict) }
+  }
+
+  // A new champion is one of the listed children, with the rating that it was given.
+  claim @has_only_gained(earlier, verdicts)
+
+  // Ratings take effect in order of number, and each outcome is listed where its entry was.
+  claim before Search<T>.settle(_, next) {
+    verdicts.any(verdict => identical(verdict, next))
+      and every Search<T>.settle(_, done) returned _ { done.number < next.number }
+  }
+
+  claim if succeeds {
+    result.size == verdicts.size and every i, verdict in verdicts {
+      any Search<T>.settle(_, done) returned outcome {
+        identical(done, verdict) and outcome == result[i]
+      }
     }
   }
 
-  var order = List.filled_by(verdicts.size, at => at)
-  order.sort_by_int(at => verdicts[at].number)
+  @check_report(verdicts)
+  order = in_order_of_number(verdicts)
+  spec in_order = order.map(at => numbers[at])
+  prove every number: Int { in_order.has(number) == numbers.has(number) }
   var outcomes = List.filled(verdicts.size, Outcome.unfit)
-  for at in order { outcomes[at] = @settle(verdicts[at]) }
+  for step, at in order {
+    invariant outcomes.size == verdicts.size
+    invariant @gallery.improves_on(earlier.gallery)
+    invariant identical(@variations, earlier.variations) and identical(@favoring, earlier.favoring)
+    invariant @waiting.is_without(earlier.waiting, in_order[..step])
+    invariant @waiting.withdrawn() == earlier.waiting.withdrawn()
+    invariant @has_only_gained(earlier, verdicts)
+    invariant @tries() == earlier.tries() + step
+    invariant every i in order[..step] { @has_match_for(verdicts[i]) }
+    invariant every Search<T>.settle(_, done) returned _ { in_order[..step].has(done.number) }
+    invariant every i in order[..step] {
+      any Search<T>.settle(_, done) returned outcome {
+        identical(done, verdicts[i]) and outcome == outcomes[i]
+      }
+    }
+
+    edit listed = outcomes.get(at) else panic("sorting keeps the same positions")
+    listed = @settle(verdicts[at])
+  }
+
   outcomes
+}
+
+fn Search.check_report(self, verdicts: [Verdict]) fails Refusal {
+  spec numbers = numbers_of(verdicts)
+
+  claim succeeds == @accepts(verdicts)
+
+  var listed = Set<Int>()
+  for at, verdict in verdicts {
+    invariant @waiting.can_release(numbers[..at]) and are_usable(verdicts[..at], @gallery.grid)
+    invariant every other: Int { listed.has(other) == numbers[..at].has(other) }
+
+    @waiting.check_off(verdict.number, edit listed)
+    rating = verdict.rating else continue
+    check_rating(rating, @gallery.grid) catch error {
+      fail Refusal { number: verdict.number, mistake: :bad_rating(error) }
+    }
+  }
+}
+
+// Returns the positions of a report's entries.
+fn in_order_of_number(verdicts: [Verdict]) -> List<Int> {
+  claim result.size == verdicts.size
+  claim every at in result { 0 <= at < verdicts.size }
+  claim every at in 0..verdicts.size { result.has(at) }
+  claim every j in 0..result.size {
+    every i in 0..j {
+      result[i] != result[j] and verdicts[result[i]].number <= verdicts[result[j]].number
+    }
+  }
+
+  var entries = List.filled_by(verdicts.size, at => (verdicts[at].number, at))
+  entries.sort()
+  entries.map(entry => entry.1)
 }
 
 // Judges a waiting child against the gallery as it is now, and counts the try.
 fn Search.settle(edit self, verdict: Verdict) -> Outcome {
+  proved require @waiting.has(verdict.number)
+  proved require if verdict.rating is some(rating) { is_usable(rating, @gallery.grid) }
+
+  spec earlier = old self
+
+  claim @gallery.improves_on(earlier.gallery) and @has_match_for(verdict)
+  claim identical(@variations, earlier.variations) and identical(@favoring, earlier.favoring)
+  claim @waiting.is_without(earlier.waiting, [verdict.number])
+  claim @waiting.withdrawn() == earlier.waiting.withdrawn() and @tries() == earlier.tries() + 1
+
+  // The child gets the outcome that it deserves. If it wins, it's recorded as it was bred.
+  claim @has_only_gained(earlier, [verdict])
+  claim if not result.is_win { identical(@gallery, earlier.gallery) }
+  claim earlier.waiting.get(verdict.number) is some(child) and match verdict.rating {
+    some(rating) =>
+      @gallery.follows_offer(earlier.gallery, child.candidate, rating, child.origin, result)
+    none => result == :unfit
+  }
+
+  // The try goes to the variation that bred it, and to no other.
+  claim earlier.waiting.held_as(verdict.number) is some(held)
+    and every i, payoff in earlier.payoffs {
+      if i == held.variation {
+        @payoffs[i].tries == payoff.tries + 1
+      } else {
+        identical(@payoffs[i], payoff)
+      }
+    }
+
+  claim last Payoff.record(_, outcome, memory) returned _
+    and outcome == result
+    and memory == @favoring.memory
+
   Held { child, variation } = @waiting.release(verdict.number)
   Child { candidate, origin, .. } = take child
   outcome = match verdict.rating {
@@ -160,13 +321,25 @@ fn Search.settle(edit self, verdict: Verdict) -> Outcome {
     none => Outcome.unfit
   }
 
-  @payoffs[variation].record(outcome, @favoring.memory)
+  edit payoff = @payoffs.get(variation) else panic("a waiting child's variation is this search's")
+  payoff.record(outcome, @favoring.memory)
   outcome
 }
 
 // Drops waiting children that will never be rated. They count as no try. If any number is wrong,
 // nothing changes.
-pub fn Search.withdraw(edit self, numbers: [Int]) fails Refusal { @waiting.withdraw(numbers) }
+pub fn Search.withdraw(edit self, numbers: [Int]) fails Refusal {
+  spec earlier = old @waiting
+
+  claim succeeds == earlier.can_release(numbers)
+  claim if fails { identical(self, old self) }
+  claim if succeeds {
+    @waiting.is_without(earlier, numbers)
+      and @waiting.withdrawn() == earlier.withdrawn() + numbers.size
+  }
+
+  @waiting.withdraw(numbers)
+}
 
 // Moves to a coarser grid, where each cell keeps the best champion of the cells that it's made of.
 // The search can carry on from there.
@@ -186,6 +359,8 @@ pub fn Search.standings(self) -> List<Standing> {
   claim every i, standing in result {
     standing.name == @variations[i].name
       and identical(standing.payoff, @payoffs[i])
+      and standing.waiting == @waiting.count_of(i)
+      and standing.withdrawn == @waiting.tally(i).withdrawn
       and identical(standing.chance, payoff.chances(@payoffs, @favoring.exploration)[i])
   }
 
@@ -241,6 +416,33 @@ pub spec fn Search.tries(self) -> Int { @payoffs.sum(it => it.tries) }
 pub spec fn Search.off_grid(self) -> Int { @payoffs.sum(it => it.off_grid) }
 pub spec fn Search.unfit(self) -> Int { @payoffs.sum(it => it.unfit) }
 pub spec fn Search.settings(self) -> Favoring { @favoring }
+
+spec fn numbers_of(verdicts: [Verdict]) -> [Int] { verdicts.map(verdict => verdict.number) }
+
+// Whether each entry is for a different waiting child, and no rating is faulty.
+spec fn Search.accepts(self, verdicts: [Verdict]) -> Bool {
+  @waiting.can_release(numbers_of(verdicts)) and are_usable(verdicts, @gallery.grid)
+}
+
+spec fn Search.has_match_for(self, verdict: Verdict) -> Bool {
+  if verdict.rating is some(rating) { @gallery.has_match_for(rating) }
+}
+
+spec fn Search.has_only_gained(self, earlier: Search<T>, verdicts: [Verdict]) -> Bool {
+  every cell, champion in @gallery.champions {
+    identical(earlier.gallery.champions.get(cell), some(champion)) or any verdict in verdicts {
+      verdict.rating is some(rating)
+        and earlier.waiting.get(verdict.number) is some(child)
+        and champion.is_of(child.candidate, rating)
+    }
+  }
+}
+
+spec fn are_usable(verdicts: [Verdict], grid: Grid) -> Bool {
+  every verdict in verdicts {
+    if verdict.rating is some(rating) { is_usable(rating, grid) }
+  }
+}
 
 spec fn has_different_names<T: Owned>(variations: [Variation<T>]) -> Bool {
   every j in 0..variations.size {

@@ -42,6 +42,16 @@ pub type Waiting<T: Owned> {
   next_number: Int = 0,
   tallies: List<Tally>,
 }
+  claim @held.is_valid() and @next_number >= 0
+
+  // A waiting child's number has been given out, so no later child gets it.
+  claim every entry in @held.entries() {
+    0 <= entry.key < @next_number
+      and entry.value.child.number == entry.key
+      and 0 <= entry.value.variation < @tallies.size
+  }
+
+  claim every i, tally in @tallies { tally.waiting == @count_of(i) }
 
 internal fn Waiting.new(variations: Size) -> Waiting<T> {
   Waiting { tallies: List.filled(variations, Tally {}) }
@@ -51,7 +61,12 @@ internal fn Waiting.new(variations: Size) -> Waiting<T> {
 pub fn Waiting.count(self) -> Int { @held.size }
 
 // Returns the child with this number, or none if it isn't waiting.
-pub fn Waiting.get(self, number: Int) -> read Child<T>? { (try @held.get(number)).child }
+pub fn Waiting.get(self, number: Int) -> read Child<T>? {
+  claim (result is not none) == @has(number)
+  claim if result is some(child) { child.number == number }
+
+  (try @held.get(number)).child
+}
 
 // Goes through the waiting children in order of number, without copying them.
 pub fn Waiting.children(self) -> Children<T> { Children { rest: @held.iter() } }
@@ -63,19 +78,24 @@ pub Children<T> is Iterator {
 }
 
 internal fn Waiting.tally(self, variation: Int) -> Tally {
-  proved require 0 <= variation < @tallies.size
+  proved require 0 <= variation < @variation_count()
 
-  @tallies[variation]
+  tally_at(@tallies, variation)
 }
 
 // Returns the child's number.
 internal fn Waiting.add(edit self, take candidate: T, take origin: Origin, variation: Int) -> Int {
-  proved require 0 <= variation < @tallies.size
+  proved require 0 <= variation < @variation_count()
+
+  claim @held_as(result) is some(held)
+    and identical(held.child.candidate, old candidate)
+    and identical(held.child.origin, old origin)
+    and held.variation == variation
 
   number = @next_number
   _ = @held.put(number, Held { child: Child { number, candidate, origin }, variation })
   @next_number += 1
-  @tallies[variation].waiting += 1
+  tally_at(edit @tallies, variation).waiting += 1
   number
 }
 
@@ -88,16 +108,70 @@ internal fn Waiting.check_off(self, number: Int, edit listed: Set<Int>) fails Re
 
 // Gives up a child that has been reported or withdrawn.
 internal fn Waiting.release(edit self, number: Int) -> Held<T> {
+  proved require @has(number)
+
   held = @held.remove(number) else panic("only a waiting child is released")
-  @tallies[held.variation].waiting -= 1
+  tally_at(edit @tallies, held.variation).waiting -= 1
   held
 }
 
 internal fn Waiting.withdraw(edit self, numbers: [Int]) fails Refusal {
-  var listed = Set<Int>()
-  for number in numbers { @check_off(number, edit listed) }
-  for number in numbers {
-    variation = @release(number).variation
-    @tallies[variation].withdrawn += 1
+  claim succeeds == (old self).can_release(numbers)
+  claim if fails { identical(self, old self) }
+  claim if succeeds {
+    @is_without(old self, numbers) and @withdrawn() == (old self).withdrawn() + numbers.size
   }
+
+  var listed = Set<Int>()
+  for at, number in numbers {
+    invariant @can_release(numbers[..at])
+    invariant every other: Int { listed.has(other) == numbers[..at].has(other) }
+
+    @check_off(number, edit listed)
+  }
+
+  for at, number in numbers {
+    invariant @is_without(old self, numbers[..at])
+    invariant @withdrawn() == (old self).withdrawn() + at
+
+    variation = @release(number).variation
+    tally_at(edit @tallies, variation).withdrawn += 1
+  }
+}
+
+fn tally_at(tallies: [Tally], variation: Int) -> edit Tally {
+  tallies.get(variation) else panic("each variation has a tally")
+}
+
+// The claims are written in these terms.
+
+pub spec fn Waiting.has(self, number: Int) -> Bool { @held.has(number) }
+pub spec fn Waiting.handed_out(self) -> Int { @next_number }
+pub spec fn Waiting.withdrawn(self) -> Int { @tallies.sum(it => it.withdrawn) }
+internal spec fn Waiting.variation_count(self) -> Int { @tallies.size }
+internal spec fn Waiting.held_as(self, number: Int) -> read Held<T>? { @held.get(number) }
+
+// How many of the waiting children came from the variation at this position.
+internal spec fn Waiting.count_of(self, variation: Int) -> Int {
+  @held.entries().count(entry => entry.value.variation == variation)
+}
+
+// Whether each of these children is waiting, and none is listed twice.
+pub spec fn Waiting.can_release(self, numbers: [Int]) -> Bool {
+  every j, number in numbers {
+    @has(number) and every i in 0..j { numbers[i] != number }
+  }
+}
+
+// Whether these children have stopped waiting, and all of the others are just as they were.
+pub spec fn Waiting.is_without(self, earlier: Waiting<T>, numbers: [Int]) -> Bool {
+  @handed_out() == earlier.handed_out()
+    and @variation_count() == earlier.variation_count()
+    and every number: Int {
+      if numbers.has(number) {
+        not @has(number)
+      } else {
+        identical(@held_as(number), earlier.held_as(number))
+      }
+    }
 }
