@@ -57,6 +57,71 @@ fn main() {
 demo/ breeds a gallery of mazes and draws them in the terminal. Build it with
 `stet build demo/main.stet -o tmp/demo`, and run `tmp/demo`, or `tmp/demo 7` for another seed.
 
+## Rating in batches
+
+If ratings come from a slow simulator, from many cores or from your own eye, hand children out, and
+report their ratings when they're ready. This looks for the longest throw for each time in the air,
+and rates each batch on all of the cores:
+
+```stet
+import cores
+import random { Rng }
+
+import local/elites { Axis, Grid, Rating, Search, Variation, Verdict }
+
+data Throw { forward: F64, upward: F64 }
+
+// Follows a ball through the air, a millisecond at a time.
+fn simulate_throw(throw: Throw) -> Rating? {
+  if throw.forward.hypot(throw.upward) > 30.0 { return none }
+  var x = 0.0, y = 2.0, forward = throw.forward, upward = throw.upward, seconds = 0.0
+  while y > 0.0 {
+    drag = 0.01 * forward.hypot(upward)
+    forward -= 0.001 * drag * forward
+    upward -= 0.001 * (drag * upward + 9.8)
+    x += 0.001 * forward
+    y += 0.001 * upward
+    seconds += 0.001
+  }
+
+  Rating { score: x, traits: [seconds] }
+}
+
+fn adjust(parent: Throw, edit rng: Rng) -> Throw {
+  Throw { forward: parent.forward + 3.0 * rng.normal(), upward: parent.upward + 3.0 * rng.normal() }
+}
+
+fn main() {
+  grid = Grid.new([Axis.even("seconds", 0.0, 5.0, 5)])
+  var search = Search<Throw>.new(grid, [Variation.mutation("adjust", adjust)]), rng = random.new(1)
+  search.seed(Throw { forward: 5.0, upward: 5.0 }, simulate_throw)
+  for _ in 0..50 {
+    numbers = search.hand_out(100, edit rng)
+    verdicts = cores.map(numbers, number => {
+      child = search.waiting.get(number) else panic("it was just handed out")
+      Verdict { number, rating: simulate_throw(child.candidate) }
+    })
+
+    search.report(verdicts)
+  }
+
+  Console.print("coverage: {search.gallery.coverage()}")
+  for cell, champion in search.gallery.champions {
+    Console.print("{cell} goes {champion.score.round()} meters")
+  }
+}
+```
+
+Several batches may be out at once, and a report may name any waiting children. Its ratings take
+effect in order of number, however they're listed, so the order in which workers finish doesn't
+change the search. Separate reports take effect in the order that you make them. Each child is
+judged against the grid and champions as they are by then, and only then counts as a try. Seeds,
+runs and merges leave waiting children waiting.
+
+A report or withdrawal with a mistake changes nothing. It fails with a `Refusal`, which has the first
+wrong entry's `number`, and its `mistake`: `:never_handed_out`, `:no_longer_waiting`, `:listed_twice`
+or `:bad_rating(error)`.
+
 ## The calls
 
 | Call | What it does |
@@ -67,8 +132,12 @@ demo/ breeds a gallery of mazes and draws them in the terminal. Build it with
 | `Search<T>.new(grid, variations, favoring)` | Starts an empty search. `favoring` is optional. |
 | `search.seed(candidate, rate)` | Offers a starting candidate, and returns `:discovered`, `:improved`, `:no_better`, `:off_grid` or `:unfit`. |
 | `search.run(children, edit rng, rate)` | Breeds that many children. Call it again to carry on, with a `rate` that scores in the same way. `rate` may be a closure that uses ports. If it fails, the run stops and keeps what it found. |
+| `search.hand_out(children, edit rng)` | Breeds that many children without rating them, and returns their numbers. Those count from 0, are never reused, and aren't champions' ids. |
+| `search.waiting.get(number)`, `.children()`, `.count()` | Read one waiting child, go through them all in order of number, or count them. Each has its `number`, `candidate` and `origin`, which names its variation and parents. |
+| `search.report(verdicts)` | Takes a list of `Verdict { number, rating }`, where a rating of none means unfit. Returns one of a seed's five outcomes for each, in the order listed. |
+| `search.withdraw(numbers)` | Drops waiting children, as when a job crashes. They count as no try. |
 | `search.merge_cells(coarser)` | Moves to a grid with the same axes and ends, and some of the same edges. |
-| `search.standings()` | Gives each variation's tries, wins, off-grid and unfit children, and chance of being tried next. |
+| `search.standings()` | Gives each variation's tries, wins, off-grid and unfit children, and chance of being tried next, and how many of its children are `waiting` or were `withdrawn`. |
 | `search.gallery.champions` | Is the map, from each filled cell to its champion's `id`, `candidate`, `score` and `traits`. |
 | `search.gallery.coverage()` | Returns the share of the cells that are filled, from 0 to 1. |
 | `search.gallery.best()`, `.champion_for(traits)` | Return the top champion, or the one in the cell that those traits select. |
@@ -83,14 +152,16 @@ champion. If coverage stalls, use narrower ranges or bolder variations, and merg
 
 Empty cells take no memory. Each win adds a small record for ancestries, which is never dropped.
 Three million children on a grid of a million cells took about 2.5 seconds and 480 MB
-(test/large.stet).
+(test/large.stet). A child that's reported or withdrawn keeps no memory unless it won. Handing out a
+million and reporting them one at a time, in shuffled order, took about 2 seconds and 140 MB
+(test/many_waiting.stet).
 
 ## What's proved
 
 The map:
 - Each champion's traits are within its cell's ranges, and no other cell's.
-- Seeding and running never empty a cell or lower `coverage`, and replace a champion only with a
-  strictly higher score. That holds even if they fail partway.
+- Seeding, running and reporting never empty a cell or lower `coverage`, and replace a champion only
+  with a strictly higher score. That holds even if they fail partway.
 - `seed` and `run` never turn away a candidate that earns a cell. Afterward, each candidate that got
   a valid rating on the grid has a champion in its cell with at least its score. Each new champion
   is one of those candidates, with its own rating. That too holds if a run fails partway.
@@ -100,6 +171,20 @@ The map:
   run has no champion to breed from. A run rates nothing more after such a rating or failure.
 - `best` returns a champion with the highest score, and `champion_for` returns the one in the cell
   that the traits select.
+
+Batches:
+- `hand_out` fails if, and only if, there's no champion. Otherwise each child gets the next number,
+  which has never been used, and is waiting. Earlier children stay as they were.
+- A report or withdrawal is accepted if, and only if, each entry is for a different waiting child
+  and no rating has a NaN or the wrong number of traits. One that's refused changes nothing.
+- In one that's accepted, exactly the listed children stop waiting, and each adds one to the tries
+  or to the withdrawn children. Nothing else ends a wait or changes a waiting child, and a child
+  never waits again, so none is lost or counted twice.
+- Ratings take effect in order of number. Each child gets the right outcome for the map as it is by
+  then, and the outcomes are returned in the order listed.
+- After a report, each child that got a rating on the grid has a champion in its cell with at least
+  its score. Each new champion is one of the listed children, with its own rating.
+- Handing out and withdrawing change no champion, record, try or win rate.
 
 Merges:
 - A merge is accepted if, and only if, the new grid has the same axes and ends, and no new edges.
@@ -111,24 +196,28 @@ Ancestries:
 - An ancestry has the champion and all of its recorded ancestors, once each and oldest first, and
   nobody else. A record never changes.
 - A seed is recorded with no parents. A child's recorded parents were champions when it was bred,
-  and its recorded variation makes it from them, in that order, for some random numbers.
+  and its recorded variation makes it from them, in that order, for some random numbers. A reported
+  winner is recorded with the variation and parents that it was handed out with.
 - Breeding a child takes each parent from its own call of `rng.below`, over all of the champions, so
-  they're equally likely if that call is fair. That a run uses each child that it breeds, and breeds
-  in no other way, is only tested.
+  they're equally likely if that call is fair. That `run` and `hand_out` use each child that they
+  breed, and breed in no other way, is only tested.
 
 Standings:
-- Only a run changes them, so a seed or a merge doesn't. A run that finishes adds one try for each
-  child, and counts it as a win, off the grid or unfit by what became of it. A win goes to the
-  variation that the winner's record names. That a miss goes to the right variation is only tested.
+- A seed or a merge doesn't change them. A run that finishes adds one try for each child, and counts
+  it as a win, off the grid or unfit by what became of it. A win goes to the variation that the
+  winner's record names. That a run's miss goes to the right variation is only tested.
+- A reported child's try goes to the variation that bred it, and `waiting` is how many of that
+  variation's children are waiting. That a withdrawal goes to the right variation is only tested.
 - Counting a win never lowers a variation's win rate, and counting a miss never raises it. After
   `memory` tries, each one counts for one part in `memory` of the rate. That nothing else in a run
-  moves a rate is only tested.
+  or a report moves a rate is only tested.
 - A higher rate is never given a lower chance, and no chance falls below an even share of your
   `exploration`.
 
 The package is generic, and these proofs are checked with candidates of Text, for any variations
 and any ratings. They're about calls that return or fail, so they say nothing of one in which a
-variation or `rate` panics. The claims about `seed` and `run` are in proved.stet.
+variation or `rate` panics. The claims about `seed` and `run` are in proved.stet, and those about
+batches are in search.stet and waiting.stet.
 
 ## What's only tested
 
@@ -136,12 +225,16 @@ variation or `rate` panics. The claims about `seed` and `run` are in proved.stet
   more tries, and that the tries follow the chances in `standings`. The tests count tries, so they'd
   miss a lean of a few percent.
 - That a search is the same however it's split into runs, and that it finds good answers.
+- That handing out and reporting one child at a time gives the same search as a run, and that
+  `waiting.children()` and `waiting.count()` agree with `waiting.get`.
 - The exact figures from `coverage` and `cell_count`, where `Axis.even` puts its edges, and which
-  error a mistake gets.
+  error a mistake gets, including which entry a `Refusal` names.
+- That the examples above run as shown (test/readme.sh).
 
-tests/model.tests also compares the map, the ancestries and the standings with a plain model, after
-each step of generated seeds, runs, failed runs and merges.
+tests/model.tests also compares the map, the ancestries, the waiting children and the standings with
+a plain model, after each step of generated seeds, runs, failed runs, merges, batches, reports and
+withdrawals.
 
 These are checked on every call, and would panic if they were false: that a win rate stays between 0
-and 1, that there's a variation with a chance of being tried, and that the arithmetic in `Axis.even`
-stays finite.
+and 1, that there's a variation with a chance of being tried, that the arithmetic in `Axis.even`
+stays finite, and that a report or withdrawal that has passed its checks can be carried out.

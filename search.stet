@@ -180,7 +180,7 @@ pub fn Search.hand_out(edit self, children: Size, edit rng: Rng) -> List<Int> fa
 // Takes ratings for waiting children, and returns their outcomes in the order listed. The ratings
 // take effect in order of number, so it doesn't matter which worker finished first. If any entry is
 // wrong, nothing changes.
-pub fn Search.report(edit self, verdicts: [Verdict]) -> List<Outcome> fails Refusal {
+pub fn Search.report(edit self, verdicts: [Verdict]) -> ignorable List<Outcome> fails Refusal {
   spec earlier = old self
   spec numbers = numbers_of(verdicts)
 

@@ -204,7 +204,7 @@ test "a withdrawn child stops waiting, and is no try" {
 
 test "a withdrawal with a mistake is refused whole, for its first wrong number" {
   var search = with_waiting(3)
-  _ = search.report([rated(1, none)])
+  search.report([rated(1, none)])
   before = search.standings()
   expect search.withdraw([2, 3, 1]) fails Refusal { number: 3, mistake: :never_handed_out }
   expect search.withdraw([2, 1, -1]) fails Refusal { number: 1, mistake: :no_longer_waiting }
@@ -227,7 +227,7 @@ test "handing out and reporting one child at a time gives the search that a run 
   for number in 0..1000 {
     expect search.hand_out(1, edit rng) == [number]
     child = try search.waiting.get(number)
-    _ = search.report([rated(number, rate_harshly(child.candidate))])
+    search.report([rated(number, rate_harshly(child.candidate))])
   }
 
   expect search.gallery.champions.entry_list() == run.gallery.champions.entry_list()

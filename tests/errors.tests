@@ -63,7 +63,7 @@ test "a refused report's message says which child is wrong, and how" {
   var search = new_search([Variation.mutation("Flip", flip)]), rng = random.new(1)
   search.seed(0, _ => Rating { score: 0.0, traits: [0.0, 0.0] })
   _ = search.hand_out(3, edit rng)
-  _ = search.report([Verdict { number: 1, rating: none }])
+  search.report([Verdict { number: 1, rating: none }])
   (number, message) = each(
     (3, "child 3 was never handed out"),
     (1, "child 1 is no longer waiting"),
@@ -72,7 +72,6 @@ test "a refused report's message says which child is wrong, and how" {
   )
 
   faulty = Verdict { number, rating: Rating { score: 0.0, traits: [0.0, nan] } }
-  expect message_of(() => {
-    _ = search.report([Verdict { number: 0, rating: none }, faulty])
-  }) == message
+  expect message_of(() => { search.report([Verdict { number: 0, rating: none }, faulty]) })
+    == message
 }
