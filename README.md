@@ -118,9 +118,9 @@ change the search. Separate reports take effect in the order that you make them.
 judged against the grid and champions as they are by then, and only then counts as a try. Seeds,
 runs and merges leave waiting children waiting.
 
-A report or withdrawal with a mistake changes nothing. It fails with a `Refusal`, which has the first
-wrong entry's `number`, and its `mistake`: `:never_handed_out`, `:no_longer_waiting`, `:listed_twice`
-or `:bad_rating(error)`.
+A report or withdrawal with a mistake changes nothing. It fails with a `Refusal`, which has the
+first wrong entry's `number`, and its `mistake`: `:never_handed_out`, `:no_longer_waiting`,
+`:listed_twice` or `:bad_rating(error)`.
 
 ## The calls
 

@@ -155,13 +155,13 @@ pub fn Search.hand_out(edit self, children: Size, edit rng: Rng) -> List<Int> fa
     }
   }
 
-  // A new child's origin says how it was really made, and with the settings that the search was
-  // given.
+  // A new child's origin says how it was really made.
   claim before Waiting<T>.add(_, child, origin, variation) {
     (old self).variations.get(variation) is some(chosen)
       and is_child(child, origin, old @gallery, chosen)
   }
 
+  // Its variation is picked by the chances as they stand.
   claim before payoff.pick(payoffs, exploration, _) {
     identical(payoffs, old @payoffs) and identical(exploration, old @favoring.exploration)
   }
