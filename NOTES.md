@@ -1,7 +1,12 @@
 # Notes
 
 ## Open questions
-There are none.
+- **What should happen when a moved edge leaves a champion with no cell of its own?** The ticket
+  lets any edge move, and loses no champion. But an end that moves in can leave a champion off the
+  grid, and an inner edge can put two champions in one cell. Keeping them all would then break rule
+  1, so just those moves are refused, and the error names the champions. That's a reason for refusal
+  which the ticket doesn't list, and on a well-filled grid it stops most moves that pass a champion.
+  The other way is to drop the stranded champion, or the worse of the two, and give up rule 10.
 
 ## Rules that must always hold
 1. Each champion sits in the one cell that its traits select.
@@ -14,6 +19,8 @@ There are none.
 8. Every child that was handed out is exactly one of waiting, reported or withdrawn. None is lost,
    and none counts twice.
 9. A refused report or withdrawal changes nothing.
+10. Moving an edge loses no champion, and changes no score, ancestry or standing.
+11. A refused move changes nothing.
 
 Rules 1 to 7 hold for reported children too.
 
@@ -40,7 +47,7 @@ Rules 1 to 7 hold for reported children too.
 - A child that's handed out is bred as in a run, from the champions and chances as they stand.
   Handing out one and reporting it, over and over, gives exactly the search that a run gives.
 - Each search numbers the children that it hands out from 0, and never reuses a number. A run's
-  children take none. Seeds, runs and merges leave waiting children waiting.
+  children take none. Seeds, runs, merges and moves leave waiting children waiting.
 - A report's ratings take effect in order of number, each against the grid and champions as they
   are by then, and its outcomes come in the order listed. Only then is a child a try.
 - A reported winner gets its id when it wins. Its ancestry names the parents that it was bred from,
@@ -52,3 +59,13 @@ Rules 1 to 7 hold for reported children too.
   its number.
 - Reporting or withdrawing a child stays quick however many are waiting, and keeps no memory for it
   unless it won.
+- Any one edge may be moved, and an end may become infinite or finite. From then on, seeds, runs,
+  reports and merges go by the new edges, even for children that were already waiting. Nothing is
+  rated again, and a child that was counted as off the grid stays counted so.
+- A champion that a moved edge passes goes to the cell that its traits now select, with its id and
+  ancestry. It keeps its place in the order of `champions`, so the same parents are drawn.
+- A move is refused for the first of these that applies: no axis has the name, the axis has no edge
+  at the position, the value is NaN or would stop the edges from strictly rising, or a champion
+  would be off the grid or share a cell. If several champions would, the error may name any of them.
+  Ancestors that have been replaced never stop a move.
+- Moving an edge to where it stands changes nothing, even from 0 to -0.
