@@ -19,6 +19,19 @@ pub GridError is Shown {
   }
 }
 
+// Why an edge wasn't moved. If several apply, it's the first.
+pub type MoveError = no_such_axis(Text) | no_such_edge(Int) | bad_value(F64)
+
+pub MoveError is Shown {
+  fn text(self) -> Text {
+    match self {
+      :no_such_axis(name) => "no axis is called {name}"
+      :no_such_edge(position) => "the axis has no edge at position {position}"
+      :bad_value(value) => "the edge can't move to {value}, since the edges have to keep rising"
+    }
+  }
+}
+
 // One trait, cut into ranges. A range includes its lower edge, and only the last one includes its
 // upper edge too.
 pub type Axis { pub readonly name: Text, pub readonly edges: List<F64> }
@@ -56,6 +69,16 @@ pub fn Axis.range_of(self, value: F64) -> Int? {
 
   if not @edges[0] <= value <= @edges[@edges.size - 1] { return none }
   @edges[1..@edges.size - 1].partition_point(edge => edge <= value)
+}
+
+fn Axis.move_edge(edit self, position: Int, value: F64) fails MoveError {
+  edge = @edges.get(position) else fail :no_such_edge(position)
+  if value == edge { return }  // An edge at 0 doesn't become -0.
+
+  // Each edge has a neighbor, and these are written with `not`, so they refuse a NaN too.
+  if @edges.get(position - 1) is some(below) and not below < value { fail :bad_value(value) }
+  if @edges.get(position + 1) is some(above) and not value < above { fail :bad_value(value) }
+  @edges[position] = value
 }
 
 // Whether this is the same trait over the same span, with no edge that the finer axis lacks.
@@ -108,6 +131,14 @@ pub fn Grid.cell_count(self) -> Int? {
   var count = 1
   for axis in @axes { count = try count.checked_mul(axis.range_count()) }
   count
+}
+
+// Returns a copy of this grid with one edge moved.
+internal fn Grid.with_edge(self, name: Str, position: Int, value: F64) -> Grid fails MoveError {
+  at = @axes.find_where(axis => axis.name == name) else fail :no_such_axis(name)
+  var axes = @axes
+  axes[at].move_edge(position, value)
+  Grid { axes }
 }
 
 // Whether each of this grid's cells is made of whole cells of the finer one, with none left over.

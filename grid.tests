@@ -148,3 +148,43 @@ test "a merge keeps each axis and its ends" {
   expect not Grid.new([tilt, size]).is_merge_of(finer)
   expect not Grid.new([size]).is_merge_of(finer)
 }
+
+test "an edge may move anywhere between its neighbors, and nothing else moves" {
+  size = Axis.new("size", [0.0, 1.0, 2.0])
+  grid = Grid.new([size, Axis.new("tilt", [0.0, 1.0, 2.0])])
+  far = F64.infinity()
+  (position, value) = each((0, -far), (0, 0.9), (1, 0.1), (1, 1.0), (1, 1.9), (2, 1.1), (2, far))
+  moved = grid.with_edge("tilt", position, value)
+  expect moved.axes.map(axis => axis.name) == ["size", "tilt"] and moved.axes[0] == size
+  expect moved.axes[1].edges == List.filled_by(3, i => if i == position { value } else { F64(i) })
+  expect moved.with_edge("tilt", position, F64(position)) == grid
+}
+
+test "an edge moves just when the new edges would make an axis" {
+  far = F64.infinity()
+  choices: List<List<F64>> = [[0.0, 1.0], [-far, far], [-far, 0.0, 1.0, far]]
+  var edges = copy choices[each(0..3)]
+  grid = Grid.new([Axis.new("size", edges)])
+  position = each(0..edges.size)
+  value = each(-far, -1.0, -0.0, 0.0, 5e-324, 0.5, 1.0, 2.0, far, nan)
+  edges[position] = value
+  axis = Axis.new("size", edges) catch _ {
+    expect grid.with_edge("size", position, value) fails :bad_value(_)
+    return
+  }
+
+  expect grid.with_edge("size", position, value).axes == [axis]
+}
+
+test "an edge has to exist to be moved" {
+  grid = Grid.new([Axis.new("size", [0.0, 1.0])])
+  position = each(-1, 2, Int.min_value(), Int.max_value())
+  expect grid.with_edge("size", position, nan) fails :no_such_edge(position)
+  expect grid.with_edge("Size", position, nan) fails :no_such_axis("Size")
+  expect Grid.new([]).with_edge("size", 0, 0.0) fails :no_such_axis("size")
+}
+
+test "an edge at zero keeps its sign when it's moved to zero" {
+  grid = Grid.new([Axis.new("size", [0.0, 1.0])])
+  expect grid.with_edge("size", 0, -0.0).axes[0].edges[0].bits() == 0.0.bits()
+}
