@@ -17,6 +17,7 @@ pub type Axis = grid.Axis
 pub type Cell = grid.Cell
 pub type Grid = grid.Grid
 pub type GridError = grid.GridError
+pub type MoveError = grid.MoveError
 
 pub type Champion<T: Owned> = gallery.Champion<T>
 pub type Gallery<T: Owned> = gallery.Gallery<T>

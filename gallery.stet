@@ -2,7 +2,7 @@
 
 must only panic explicitly
 
-import ./grid { Cell, Grid }
+import ./grid { Cell, Grid, MoveError }
 import ./history { Ancestor, History, Id, Origin }
 
 // A higher score is better. There's one trait for each of the grid's axes, in the same order.
@@ -171,6 +171,30 @@ internal fn Gallery.merge_cells(edit self, take coarser: Grid) fails NotAMerge {
 // The older champion wins a tie, as it would have if the two had always shared a cell.
 fn Champion.outranks(self, rival: Champion<T>) -> Bool {
   @score > rival.score or (@score == rival.score and @id < rival.id)
+}
+
+// Moves to another grid, and puts each champion in the cell that its traits select there.
+internal fn Gallery.move_to(edit self, take moved: Grid) fails MoveError {
+  cells = @cells_on(moved)
+
+  // Parents are drawn by position, so the champions keep their order.
+  entries = replace(edit @champions, Map()).into_list()
+  for at, (_, champion) in take entries { @champions[cells.key_at(at)] = champion }
+  @grid = moved
+}
+
+// Returns the cell that each champion would have on another grid, in the champions' order. Each
+// needs one to itself, or it would either be lost or sit in a cell that its traits don't select.
+fn Gallery.cells_on(self, other: Grid) -> Map<Cell, Id> fails MoveError {
+  var cells = Map<Cell, Id>()
+  for _, champion in @champions {
+    cell = other.cell_of(champion.traits) else fail :champion_off_grid(champion.id)
+    if cells.put(cell, champion.id) is some(rival) {
+      fail :champions_share_cell(rival, champion.id)
+    }
+  }
+
+  cells
 }
 
 // A champion whose score is NaN could never be beaten, so it would hold its cell for good.

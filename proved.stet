@@ -97,6 +97,10 @@ pub fn withdraw_text(edit search: Search<Text>, numbers: [Int]) { search.withdra
 
 pub fn merge_text(edit search: Search<Text>, coarser: Grid) { search.merge_cells(coarser) }
 
+pub fn move_edge_text(edit search: Search<Text>, axis: Str, position: Int, value: F64) {
+  search.move_edge(axis, position, value)
+}
+
 pub fn ancestry_of_text(search: Search<Text>, cell: Cell) -> List<Ancestor> {
   search.gallery.ancestry(cell)
 }

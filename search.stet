@@ -7,7 +7,7 @@ import random { Rng }
 import ./gallery {
   Champion, Gallery, NotAMerge, Outcome, Rating, RatingError, check_rating, is_usable,
 }
-import ./grid { Grid }
+import ./grid { Grid, MoveError }
 import ./history { Origin }
 import ./payoff { Favoring, Payoff }
 import ./variation { Variation }
@@ -60,10 +60,10 @@ pub type Search<T: Owned> {
   }
 
   // What `seed` and `run` do with each rating is claimed in proved.stet.
-  claim every pub method except [merge_cells] { @gallery.improves_on(old @gallery) }
+  claim every pub method except [merge_cells, move_edge] { @gallery.improves_on(old @gallery) }
   claim every pub method except [run, report] { identical(@payoffs, old @payoffs) }
   claim every pub method except [hand_out, report, withdraw] { identical(@waiting, old @waiting) }
-  claim every pub method except [seed, run, report, merge_cells] {
+  claim every pub method except [seed, run, report, merge_cells, move_edge] {
     identical(@gallery, old @gallery)
   }
   claim every pub method {
@@ -351,6 +351,13 @@ pub fn Search.merge_cells(edit self, take coarser: Grid) fails NotAMerge {
   }
 
   @gallery.merge_cells(coarser)
+}
+
+// Moves one edge of an axis, counting from 0. A champion that the edge passes goes to the cell that
+// its traits now select. No champion is ever lost, so a move is refused if it would leave one off
+// the grid, or two in one cell. A refused move changes nothing.
+pub fn Search.move_edge(edit self, axis: Str, position: Int, value: F64) fails MoveError {
+  @gallery.move_to(@gallery.grid.with_edge(axis, position, value))
 }
 
 // Returns a standing for each variation, in the order that they were given.

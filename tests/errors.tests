@@ -75,3 +75,19 @@ test "a refused report's message says which child is wrong, and how" {
   expect message_of(() => { search.report([Verdict { number: 0, rating: none }, faulty]) })
     == message
 }
+
+test "a refused move's message says what stopped it" {
+  var search = new_search([Variation.mutation("Flip", flip)])
+  for traits in [[0.9, 0.9], [0.1, 0.2], [0.1, 0.7]] {
+    search.seed(0, _ => Rating { score: 0.0, traits })
+  }
+
+  expect message_of(() => search.move_edge("Age", 0, 0.0)) == "no axis is called Age"
+  expect message_of(() => search.move_edge("Tilt", 3, 0.0)) == "the axis has no edge at position 3"
+  expect message_of(() => search.move_edge("Tilt", 1, 1.5))
+    == "the edge can't move to 1.5, since the edges have to keep rising"
+  expect message_of(() => search.move_edge("Tilt", 0, 0.3))
+    == "the move would leave champion 1 off the grid"
+  expect message_of(() => search.move_edge("Tilt", 1, 0.8))
+    == "the move would put champions 1 and 2 in one cell"
+}
