@@ -40,10 +40,10 @@ table Score | value: F64 {
   highest   | F64.infinity()
 }
 
-// The grid goes from 0 to 4, so the first and last of these are off it.
+// The grid starts out going from 0 to 4, so the first and last of these are off it.
 type Place = Int where -1 <= it <= 5
 
-// The grid starts with four ranges, so three is never a merge.
+// A merge is to this many even ranges. The grid starts with four, so three is never a merge.
 type Ranges = Int where 1 <= it <= 4
 
 data Mark { score: Score, place: Place }
@@ -55,6 +55,9 @@ type Answer = marked(Mark?) | nan_score | two_traits
 data Entry { pick: Pick, answer: Answer }
 type BatchSize = Int where 0 <= it <= 12
 
+// An edge goes to a place, halfway to the next one, or nowhere in particular.
+type Target = at(Place) | above(Place) | lowest | highest | nan
+
 // A mark of none is an unfit candidate. A run breeds a child for each of its marks, and a failed
 // one goes on to breed one more, which can't be rated.
 type Step =
@@ -62,13 +65,27 @@ type Step =
   | run(List<Mark?>)
   | failed_run(List<Mark?>)
   | merge(Ranges)
+  | merge_across(u8)
+  | move(Place, Target)
   | hand_out(BatchSize)
   | report(List<Entry>)
   | withdraw(List<Pick>)
 
 data GaveUp {}
 
-fn grid_of(ranges: Ranges) -> Grid { Grid.new([Axis.even("place", 0.0, 4.0, ranges)]) }
+fn even_edges(ranges: Ranges) -> List<F64> { Axis.even("place", 0.0, 4.0, ranges).edges }
+
+fn grid_of(edges: [F64]) -> Grid { Grid.new([Axis.new("place", edges)]) }
+
+fn value_of(target: Target) -> F64 {
+  match target {
+    :at(place) => F64(place)
+    :above(place) => F64(place) + 0.5
+    :lowest => -F64.infinity()
+    :highest => F64.infinity()
+    :nan => 0.0 / 0.0
+  }
+}
 
 fn rating_of(mark: Mark?) -> Rating? {
   mark.map(it => Rating { score: it.score.value, traits: [F64(it.place)] })
@@ -85,24 +102,36 @@ fn rating_for(answer: Answer) -> Rating? {
 type Fate = waiting | reported | withdrawn
 data HandedOut { candidate: Tagged, fate: Fate = :waiting }
 
-data Winner { candidate: Tagged, mark: Mark }
+// A winner that was no champion when an edge moved is retired, since a move brings nobody back.
+data Winner { candidate: Tagged, mark: Mark, is_retired: Bool = false }
 
 // A winner's position is its id, and it stays in the list after it has been replaced. Likewise a
 // handed-out child's position is its number.
 type Model {
-  ranges: Ranges = 4,
+  edges: List<F64> = [0.0, 1.0, 2.0, 3.0, 4.0],
   winners: List<Winner> = [],
   tries: List<(Text, Outcome)> = [],
   handed_out: List<HandedOut> = [],
 }
 
-fn Model.range_of(self, place: Place) -> Int { min(place * @ranges / 4, @ranges - 1) }
+fn Model.ranges(self) -> Int { @edges.size - 1 }
+
+fn range_among(edges: [F64], place: Place) -> Int? {
+  if F64(place) == edges.last() { return edges.size - 2 }
+  for range in 0..edges.size - 1 {
+    if edges[range] <= F64(place) < edges[range + 1] { return range }
+  }
+
+  none
+}
+
+fn Model.range_of(self, place: Place) -> Int? { range_among(@edges, place) }
 
 // A champion is the oldest of the best winners in its range.
 fn Model.champion_of(self, range: Int) -> Id? {
   var best: Id? = none
   for id, winner in @winners {
-    if @range_of(winner.mark.place) != range { continue }
+    if winner.is_retired or @range_of(winner.mark.place) != range { continue }
     if best is some(held) and @winners[held].mark.score.value >= winner.mark.score.value {
       continue
     }
@@ -114,13 +143,12 @@ fn Model.champion_of(self, range: Int) -> Id? {
 }
 
 fn Model.champions(self) -> List<Id> {
-  List.filled_by(@ranges, range => range).filter_map(range => @champion_of(range))
+  List.filled_by(@ranges(), range => range).filter_map(range => @champion_of(range))
 }
 
 fn Model.offer(edit self, candidate: Tagged, given: Mark?) -> Outcome {
   mark = given else return :unfit
-  if not 0 <= mark.place <= 4 { return :off_grid }
-  rival = @champion_of(@range_of(mark.place))
+  rival = @champion_of(@range_of(mark.place) else return :off_grid)
   if rival is some(id) and @winners[id].mark.score.value >= mark.score.value { return :no_better }
   @winners.push(Winner { candidate, mark })
   if rival is none { :discovered } else { :improved }
@@ -142,7 +170,7 @@ fn Model.family_of(self, id: Id) -> Set<Id> {
 
 fn Model.ancestry(self, id: Id) -> List<Ancestor> {
   @family_of(id).keys().sorted().map(member => {
-    Winner { candidate, mark } = @winners[member]
+    Winner { candidate, mark, .. } = @winners[member]
     parents = candidate.parents.map(tag => @id_of(tag))
     origin = Origin { variation: candidate.variation, parents }
     Ancestor { id: member, origin, score: mark.score.value, traits: [F64(mark.place)] }
@@ -207,13 +235,13 @@ fn win_rate(outcomes: [Outcome], memory: Int) -> F64 {
 fn expect_same_map(search: Search<Tagged>, model: Model) {
   gallery = search.gallery
   champions = model.champions()
-  expect gallery.grid.axes[0].edges == grid_of(model.ranges).axes[0].edges
+  expect gallery.grid.axes[0].edges == model.edges
   expect gallery.champions.size == champions.size
-  expect gallery.coverage() == F64(champions.size) / F64(model.ranges)
+  expect gallery.coverage() == F64(champions.size) / F64(model.ranges())
   expect gallery.best()?.score == model.winners.map(it => it.mark.score.value).max_by(it => it)
   for id in champions {
-    Winner { candidate, mark } = model.winners[id]
-    cell: List<Int> = [model.range_of(mark.place)]
+    Winner { candidate, mark, .. } = model.winners[id]
+    cell: List<Int> = [model.range_of(mark.place) else panic("a champion is on the grid")]
     champion = gallery.champions[cell]
     expect champion.id == id and champion.candidate == candidate
     expect champion.score == mark.score.value and champion.traits == [F64(mark.place)]
@@ -296,6 +324,46 @@ fn run_both(
   }
 }
 
+fn merge_both(edit search: Search<Tagged>, edit model: Model, edges: [F64]) {
+  has_same_ends = edges.first() == model.edges.first() and edges.last() == model.edges.last()
+  if has_same_ends and edges.all(edge => model.edges.has(edge)) {
+    search.merge_cells(grid_of(edges))
+    model.edges = edges
+  } else {
+    expect search.merge_cells(grid_of(edges)) fails NotAMerge {}
+  }
+}
+
+fn move_both(edit search: Search<Tagged>, edit model: Model, position: Int, value: F64) {
+  if not 0 <= position < model.edges.size {
+    expect search.move_edge("place", position, value) fails :no_such_edge(position)
+    return
+  }
+
+  var edges = model.edges
+  edges[position] = value
+  if not every i in 1..edges.size { edges[i - 1] < edges[i] } {
+    expect search.move_edge("place", position, value) fails :bad_value(_)
+    return
+  }
+
+  champions = model.champions()
+  ranges = Map.of(champions, id => (id, range_among(edges, model.winners[id].mark.place)))
+  search.move_edge("place", position, value) catch e {
+    expect match e {
+      :champion_off_grid(id) => ranges[id] is none
+      :champions_share_cell(a, b) => a != b and ranges[a] is not none and ranges[a] == ranges[b]
+      else => false
+    }
+
+    return
+  }
+
+  for id in 0..model.winners.size { model.winners[id].is_retired = not champions.has(id) }
+  model.edges = edges
+  expect model.champions().sorted() == champions.sorted()
+}
+
 fn hand_out_both(edit search: Search<Tagged>, edit model: Model, edit rng: Rng, children: Size) {
   if model.winners.is_empty() {
     expect search.hand_out(children, edit rng) fails :no_champions
@@ -349,7 +417,7 @@ fn withdraw_both(edit search: Search<Tagged>, edit model: Model, picks: [Pick]) 
 }
 
 fn follow(steps: [Step], favoring: Favoring, seed: Int) {
-  var search = Search<Tagged>.new(grid_of(4), variations(), favoring), model = Model {}
+  var search = Search<Tagged>.new(grid_of(even_edges(4)), variations(), favoring), model = Model {}
   var rng = random.new(seed)
   for step in steps {
     match step {
@@ -359,11 +427,13 @@ fn follow(steps: [Step], favoring: Favoring, seed: Int) {
       }
       :run(marks) => run_both(edit search, edit model, edit rng, marks, false)
       :failed_run(marks) => run_both(edit search, edit model, edit rng, marks, true)
-      :merge(ranges) if model.ranges % ranges == 0 => {
-        search.merge_cells(grid_of(ranges))
-        model.ranges = ranges
+      :merge(ranges) => merge_both(edit search, edit model, even_edges(ranges))
+      :merge_across(pick) => {
+        var edges = copy model.edges
+        if edges.size > 2 { _ = edges.remove(1 + Int(pick) % (edges.size - 2)) }
+        merge_both(edit search, edit model, edges)
       }
-      :merge(ranges) => expect search.merge_cells(grid_of(ranges)) fails NotAMerge {}
+      :move(position, target) => move_both(edit search, edit model, position, value_of(target))
       :hand_out(children) => hand_out_both(edit search, edit model, edit rng, children)
       :report(entries) => report_both(edit search, edit model, entries)
       :withdraw(picks) => withdraw_both(edit search, edit model, picks)
@@ -439,4 +509,23 @@ test "a long search in batches agrees with a plain list" {
   }
 
   follow(steps, Favoring { memory: each(1, 5, 1000), exploration: 0.4 }, seed)
+}
+
+// Generated moves are few, and often refused. These try every edge with every target, in a shuffled
+// order, while the grid fills up and children wait.
+test "a long search whose edges move agrees with a plain list" {
+  seed = each(0..12)
+  var targets: List<Target> = [:lowest, :highest, :nan], moves = List<Step>()
+  for place in -1..=5 { targets += [:at(place), :above(place)] }
+  for position in -1..=5 { moves += targets.map(target => Step.move(position, target)) }
+  var steps: List<Step> = [:seed(Mark { score: :lowest, place: 1 })], rng = random.new(seed)
+  for round in 0..4 {
+    rng.shuffle(edit moves)
+    steps += [:hand_out(2), :run([any_mark(edit rng)])]
+    steps += moves
+    steps.push(:report([Entry { pick: :oldest(0), answer: :marked(any_mark(edit rng)) }]))
+    steps.push(if round == 2 { :merge_across(u8(seed)) } else { :seed(any_mark(edit rng)) })
+  }
+
+  follow(steps, Favoring { memory: 5 }, seed)
 }
