@@ -1,4 +1,5 @@
-// Runs a long search on a grid of a million cells, reads ancestries from it and merges it.
+// Runs a long search on a grid of a million cells, moves its edges, merges it and reads
+// ancestries from it.
 import random { Rng }
 
 import elites { Axis, Grid, Rating, Search, Variation }
@@ -25,6 +26,11 @@ fn main() {
   search.seed(Point { x: 0.5, y: 0.5, height: 0.0 }, rate)
   search.run(3_000_000, edit rng, rate)
   if search.gallery.coverage() < 0.8 { panic("most of the cells should have been filled") }
+
+  champions = search.gallery.champions.size
+  search.move_edge("y", 1000, 2.0)
+  search.move_edge("y", 1000, 1.0)
+  if search.gallery.champions.size != champions { panic("a move should lose no champion") }
 
   best_id = search.gallery.best()?.id
   search.merge_cells(grid_of(100))
