@@ -175,19 +175,44 @@ fn Champion.outranks(self, rival: Champion<T>) -> Bool {
 
 // Moves to another grid, and puts each champion in the cell that its traits select there.
 internal fn Gallery.move_to(edit self, take moved: Grid) fails MoveError {
+  claim succeeds == (old self).fits_on(old moved)
+  claim if fails { identical(self, old self) }
+  claim if succeeds { identical(@grid, old moved) and @has_champions_of(old self) }
+  claim never panics
+
   cells = @cells_on(moved)
 
   // Parents are drawn by position, so the champions keep their order.
   entries = replace(edit @champions, Map()).into_list()
-  for at, (_, champion) in take entries { @champions[cells.key_at(at)] = champion }
+  spec before = entries
+  var placed = Map<Cell, Champion<T>>()
+  for at, (_, champion) in take entries {
+    invariant placed.size == at and every i in 0..at {
+      placed.key_at(i) == cells.key_at(i) and identical(placed.value_at(i), before[i].1)
+    }
+
+    if at >= cells.size { panic("each champion has been given a cell") }
+    placed[cells.key_at(at)] = champion
+  }
+
+  @champions = placed
   @grid = moved
 }
 
 // Returns the cell that each champion would have on another grid, in the champions' order. Each
 // needs one to itself, or it would either be lost or sit in a cell that its traits don't select.
 fn Gallery.cells_on(self, other: Grid) -> Map<Cell, Id> fails MoveError {
+  claim succeeds == @fits_on(other)
+  claim if succeeds {
+    result.size == @champions.size
+      and every i in 0..result.size { other.holds(result.key_at(i), @traits_at(i)) }
+  }
+
   var cells = Map<Cell, Id>()
-  for _, champion in @champions {
+  for at in 0..@champions.size {
+    invariant cells.size == at and every i in 0..at { other.holds(cells.key_at(i), @traits_at(i)) }
+
+    champion = @champions.value_at(at)
     cell = other.cell_of(champion.traits) else fail :champion_off_grid(champion.id)
     if cells.put(cell, champion.id) is some(rival) {
       fail :champions_share_cell(rival, champion.id)
@@ -277,6 +302,28 @@ pub spec fn Gallery.keeps_best_of(self, earlier: Gallery<T>) -> Bool {
     })
     and every _, was in earlier.champions {
       any cell, now in @champions { @grid.holds(cell, was.traits) and now.is_no_worse_than(was) }
+    }
+}
+
+// Whether each champion's traits select a cell of another grid, and no two select the same one.
+pub spec fn Gallery.fits_on(self, other: Grid) -> Bool {
+  every j in 0..@champions.size {
+    other.covers(@traits_at(j)) and every i in 0..j {
+      not any cell: Cell {
+        other.holds(cell, @traits_at(i)) and other.holds(cell, @traits_at(j))
+      }
+    }
+  }
+}
+
+spec fn Gallery.traits_at(self, position: Int) -> [F64] { @champions.value_at(position).traits }
+
+// Whether the records are the same, and so are the champions and their order, whatever their cells.
+pub spec fn Gallery.has_champions_of(self, earlier: Gallery<T>) -> Bool {
+  identical(@history, earlier.history)
+    and @champions.size == earlier.champions.size
+    and every i in 0..@champions.size {
+      identical(@champions.value_at(i), earlier.champions.value_at(i))
     }
 }
 

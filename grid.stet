@@ -80,6 +80,9 @@ pub fn Axis.range_of(self, value: F64) -> Int? {
 }
 
 fn Axis.move_edge(edit self, position: Int, value: F64) fails MoveError {
+  claim succeeds == (old self).can_move(position, value)
+  claim if succeeds { @is_move_of(old self, position, value) }
+
   edge = @edges.get(position) else fail :no_such_edge(position)
   if value == edge { return }  // An edge at 0 doesn't become -0.
 
@@ -106,6 +109,7 @@ fn Axis.has_edge(self, value: F64) -> Bool {
 
 // It has a cell for each combination of its axes' ranges.
 pub type Grid { pub readonly axes: List<Axis> }
+  claim has_different_names(@axes)
 
 pub fn Grid.new(take axes: List<Axis>) -> Grid fails GridError {
   claim succeeds == has_different_names(old axes)
@@ -143,6 +147,9 @@ pub fn Grid.cell_count(self) -> Int? {
 
 // Returns a copy of this grid with one edge moved.
 internal fn Grid.with_edge(self, name: Str, position: Int, value: F64) -> Grid fails MoveError {
+  claim succeeds == @can_move(name, position, value)
+  claim if succeeds { result.is_move_of(self, name, position, value) }
+
   at = @axes.find_where(axis => axis.name == name) else fail :no_such_axis(name)
   var axes = @axes
   axes[at].move_edge(position, value)
@@ -196,6 +203,34 @@ spec fn Grid.only_drops_edges_of(self, finer: Grid) -> Bool {
       and every edge in axis.edges {
         any kept in was.edges { kept == edge }
       }
+  }
+}
+
+// Whether there's such an edge, and the edges would still rise if it had this value.
+spec fn Axis.can_move(self, position: Int, value: F64) -> Bool {
+  0 <= position < @edges.size
+    and (every edge in @edges[..position] { edge < value })
+    and every edge in @edges[position + 1..] { value < edge }
+}
+
+pub spec fn Grid.can_move(self, name: Str, position: Int, value: F64) -> Bool {
+  any axis in @axes { axis.name == name and axis.can_move(position, value) }
+}
+
+spec fn Axis.is_move_of(self, was: Axis, position: Int, value: F64) -> Bool {
+  @name == was.name and @edges.size == was.edges.size and every i, edge in @edges {
+    if i == position { edge == value } else { identical(edge, was.edges[i]) }
+  }
+}
+
+// Whether the named edge has this value, and all else is as it was.
+pub spec fn Grid.is_move_of(self, was: Grid, name: Str, position: Int, value: F64) -> Bool {
+  @axes.size == was.axes.size and every i, axis in @axes {
+    if was.axes[i].name == name {
+      axis.is_move_of(was.axes[i], position, value)
+    } else {
+      identical(axis, was.axes[i])
+    }
   }
 }
 

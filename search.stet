@@ -357,6 +357,26 @@ pub fn Search.merge_cells(edit self, take coarser: Grid) fails NotAMerge {
 // its traits now select. No champion is ever lost, so a move is refused if it would leave one off
 // the grid, or two in one cell. A refused move changes nothing.
 pub fn Search.move_edge(edit self, axis: Str, position: Int, value: F64) fails MoveError {
+  spec earlier = old @gallery
+
+  // A move that keeps the edges rising is refused only if a champion would have no cell of its own.
+  claim if not earlier.grid.can_move(axis, position, value) { fails }
+  claim every moved: Grid {
+    if earlier.grid.can_move(axis, position, value)
+        and moved.is_move_of(earlier.grid, axis, position, value) {
+      succeeds == earlier.fits_on(moved)
+    }
+  }
+
+  claim if fails { identical(self, old self) }
+  claim if succeeds {
+    @gallery.grid.is_move_of(earlier.grid, axis, position, value)
+  }
+
+  // Whatever is asked for, no champion is lost and no record changes.
+  claim @gallery.has_champions_of(earlier)
+  claim never panics
+
   @gallery.move_to(@gallery.grid.with_edge(axis, position, value))
 }
 
