@@ -116,11 +116,26 @@ Several batches may be out at once, and a report may name any waiting children. 
 effect in order of number, however they're listed, so the order in which workers finish doesn't
 change the search. Separate reports take effect in the order that you make them. Each child is
 judged against the grid and champions as they are by then, and only then counts as a try. Seeds,
-runs and merges leave waiting children waiting.
+runs, merges and moves of an edge leave waiting children waiting.
 
 A report or withdrawal with a mistake changes nothing. It fails with a `Refusal`, which has the
 first wrong entry's `number`, and its `mistake`: `:never_handed_out`, `:no_longer_waiting`,
 `:listed_twice` or `:bad_rating(error)`.
+
+## Moving an edge
+
+If the standings show many children off the grid, or a boundary is badly placed, move one edge and
+carry on. In the first example, `search.move_edge("height", 3, F64.infinity())` opens the top range.
+The search keeps its champions, coverage, ancestries, standings and waiting children, and rates
+nothing again. A champion that the edge passes goes to the cell that its traits now select.
+
+A refused move changes nothing. It fails with a `MoveError`, which is the first of these that
+applies:
+- `:no_such_axis(name)`
+- `:no_such_edge(position)`
+- `:bad_value(value)`, if it's NaN or would stop the edges from strictly rising
+- `:champion_off_grid(id)` or `:champions_share_cell(id, id)`, since a move never loses a champion.
+  So on a full grid, an edge can't pass one.
 
 ## The calls
 
@@ -137,6 +152,7 @@ first wrong entry's `number`, and its `mistake`: `:never_handed_out`, `:no_longe
 | `search.report(verdicts)` | Takes a list of `Verdict { number, rating }`, where a rating of none means unfit. Returns one of a seed's five outcomes for each, in the order listed. |
 | `search.withdraw(numbers)` | Drops waiting children, as when a job crashes. They count as no try. |
 | `search.merge_cells(coarser)` | Moves to a grid with the same axes and ends, and some of the same edges. |
+| `search.move_edge(axis, position, value)` | Moves one edge of the axis with that name, counting from 0. Any edge may move, up or down, and an end may become infinite or finite. |
 | `search.standings()` | Gives each variation's tries, wins, off-grid and unfit children, and chance of being tried next, and how many of its children are `waiting` or were `withdrawn`. |
 | `search.gallery.champions` | Is the map, from each filled cell to its champion's `id`, `candidate`, `score` and `traits`. |
 | `search.gallery.coverage()` | Returns the share of the cells that are filled, from 0 to 1. |
@@ -151,9 +167,10 @@ Only champions breed, so a cell is reached only if one variation can get there f
 champion. If coverage stalls, use narrower ranges or bolder variations, and merge cells afterward.
 
 Empty cells take no memory. Each win adds a small record for ancestries, which is never dropped.
-Three million children on a grid of a million cells took about 2.5 seconds and 480 MB
-(test/large.stet). A child that's reported or withdrawn keeps no memory unless it won. Handing out a
-million and reporting them one at a time, in shuffled order, took about 2 seconds and 140 MB
+Three million children on a grid of a million cells took about 3 seconds and 540 MB, with two moves
+and a merge (test/large.stet). A move goes through every champion, and takes about half a second for
+a million. A child that's reported or withdrawn keeps no memory unless it won. Handing out a million
+and reporting them one at a time, in shuffled order, took about 2 seconds and 140 MB
 (test/many_waiting.stet).
 
 ## What's proved
@@ -192,6 +209,12 @@ Merges:
   whose champion is at least as good. A merge splits no cell and drops none, and one that's refused
   leaves the map as it was. A merge never panics.
 
+Moves:
+- A move is accepted if, and only if, the axis and the edge exist, the edges would still rise, and
+  each champion would have a cell to itself. Then that edge has its new value, and no other changes.
+- The champions, their order, the records, the standings and the waiting children all stay the same.
+  A refused move changes nothing, and a move never panics.
+
 Ancestries:
 - An ancestry has the champion and all of its recorded ancestors, once each and oldest first, and
   nobody else. A record never changes.
@@ -217,7 +240,7 @@ Standings:
 The package is generic, and these proofs are checked with candidates of Text, for any variations
 and any ratings. They're about calls that return or fail, so they say nothing of one in which a
 variation or `rate` panics. The claims about `seed` and `run` are in proved.stet, and those about
-batches are in search.stet and waiting.stet.
+batches and moves are in search.stet and waiting.stet.
 
 ## What's only tested
 
@@ -229,11 +252,12 @@ batches are in search.stet and waiting.stet.
   `waiting.children()` and `waiting.count()` agree with `waiting.get`.
 - The exact figures from `coverage` and `cell_count`, where `Axis.even` puts its edges, and which
   error a mistake gets, including which entry a `Refusal` names.
+- That moving an edge to where it stands leaves everything exactly as it was.
 - That the examples above run as shown (test/readme.sh).
 
 tests/model.tests also compares the map, the ancestries, the waiting children and the standings with
-a plain model, after each step of generated seeds, runs, failed runs, merges, batches, reports and
-withdrawals.
+a plain model, after each step of generated seeds, runs, failed runs, merges, moves, batches, reports
+and withdrawals.
 
 These are checked on every call, and would panic if they were false: that a win rate stays between 0
 and 1, that there's a variation with a chance of being tried, that the arithmetic in `Axis.even`
