@@ -179,13 +179,13 @@ The map:
 - Each champion's traits are within its cell's ranges, and no other cell's.
 - Seeding, running and reporting never empty a cell or lower `coverage`, and replace a champion only
   with a strictly higher score. That holds even if they fail partway.
-- `seed` and `run` never turn away a candidate that earns a cell. Afterward, each candidate that got
-  a valid rating on the grid has a champion in its cell with at least its score. Each new champion
-  is one of those candidates, with its own rating. That too holds if a run fails partway.
+- Those three calls never turn away a candidate that earns a cell. When one ends, each candidate
+  that it judged to be on the grid has a champion in its cell with at least its score. Each new
+  champion is one of those candidates, with its own rating. That too holds if a run fails partway.
 - `seed` rates its candidate once, returns the right outcome and changes no other cell. A run that
   finishes has rated as many children as it was asked for.
-- They fail if, and only if, `rate` fails, a rating has a NaN or the wrong number of traits, or a
-  run has no champion to breed from. A run rates nothing more after such a rating or failure.
+- `seed` and `run` fail if, and only if, `rate` fails, a rating has a NaN or the wrong number of
+  traits, or a run has no champion to breed from. A run rates nothing more after that.
 - `best` returns a champion with the highest score, and `champion_for` returns the one in the cell
   that the traits select.
 
@@ -199,12 +199,11 @@ Batches:
   never waits again, so none is lost or counted twice.
 - Ratings take effect in order of number. Each child gets the right outcome for the map as it is by
   then, and the outcomes are returned in the order listed.
-- After a report, each child that got a rating on the grid has a champion in its cell with at least
-  its score. Each new champion is one of the listed children, with its own rating.
-- Handing out and withdrawing change no champion, record, try or win rate.
+- Handing out and withdrawing change no champion, ancestry, try or win rate.
 
 Merges:
-- A merge is accepted if, and only if, the new grid has the same axes and ends, and no new edges.
+- A merge is accepted if, and only if, the new grid has the same axes in the same order, with the
+  same ends and no new edges.
 - After it, every champion is one of the old ones, and each old champion's traits select a cell
   whose champion is at least as good. A merge splits no cell and drops none, and one that's refused
   leaves the map as it was. A merge never panics.
@@ -212,12 +211,12 @@ Merges:
 Moves:
 - A move is accepted if, and only if, the axis and the edge exist, the edges would still rise, and
   each champion would have a cell to itself. Then that edge has its new value, and no other changes.
-- The champions, their order, the records, the standings and the waiting children all stay the same.
-  A refused move changes nothing, and a move never panics.
+- The champions, their order, their ancestries, the standings and the waiting children all stay the
+  same, though a champion may change cells. A refused move changes nothing, and a move never panics.
 
 Ancestries:
 - An ancestry has the champion and all of its recorded ancestors, once each and oldest first, and
-  nobody else. A record never changes.
+  nobody else. What's recorded of a champion never changes, even after it's replaced.
 - A seed is recorded with no parents. A child's recorded parents were champions when it was bred,
   and its recorded variation makes it from them, in that order, for some random numbers. A reported
   winner is recorded with the variation and parents that it was handed out with.
@@ -227,15 +226,16 @@ Ancestries:
 
 Standings:
 - A seed or a merge doesn't change them. A run that finishes adds one try for each child, and counts
-  it as a win, off the grid or unfit by what became of it. A win goes to the variation that the
-  winner's record names. That a run's miss goes to the right variation is only tested.
+  those that won, were off the grid or were unfit. A win goes to the variation that the winner's
+  ancestry names. That a run's other tries, its misses, go to the right variation is only tested.
 - A reported child's try goes to the variation that bred it, and `waiting` is how many of that
   variation's children are waiting. That a withdrawal goes to the right variation is only tested.
-- Counting a win never lowers a variation's win rate, and counting a miss never raises it. After
-  `memory` tries, each one counts for one part in `memory` of the rate. That nothing else in a run
-  or a report moves a rate is only tested.
-- A higher rate is never given a lower chance, and no chance falls below an even share of your
-  `exploration`.
+- Counting a win never lowers a variation's recent win rate, and counting a miss never raises it.
+  After `memory` tries, the newest counts for one part in `memory` of the rate, and older ones fade.
+  That nothing else in a run or a report moves a rate is only tested.
+- A variation with a higher recent win rate is never given a lower chance, and no chance falls below
+  an even share of your `exploration`. That doesn't prove that the one with more wins is favored.
+  After a batch much larger than `memory`, it may not be (see REVIEWS.md).
 
 The package is generic, and these proofs are checked with candidates of Text, for any variations
 and any ratings. They're about calls that return or fail, so they say nothing of one in which a
@@ -245,14 +245,15 @@ batches and moves are in search.stet and waiting.stet.
 ## What's only tested
 
 - That favoring has an effect: the values of the win rates and chances, that a better rate gets
-  more tries, and that the tries follow the chances in `standings`. The tests count tries, so they'd
-  miss a lean of a few percent.
+  more tries, and that the tries follow the chances in `standings`. The tests count tries in runs,
+  so they'd miss a lean of a few percent, and don't show which variation large batches favor.
 - That a search is the same however it's split into runs, and that it finds good answers.
 - That handing out and reporting one child at a time gives the same search as a run, and that
   `waiting.children()` and `waiting.count()` agree with `waiting.get`.
 - The exact figures from `coverage` and `cell_count`, where `Axis.even` puts its edges, and which
   error a mistake gets, including which entry a `Refusal` names.
-- That moving an edge to where it stands leaves everything exactly as it was.
+- That `coverage` returns the same figure after a move, and that moving an edge to where it stands
+  leaves everything exactly as it was.
 - That the examples above run as shown (test/readme.sh).
 
 tests/model.tests also compares the map, the ancestries, the waiting children and the standings with
