@@ -1,12 +1,7 @@
 # Notes
 
 ## Open questions
-- **What should happen when a moved edge leaves a champion with no cell of its own?** The ticket
-  lets any edge move, and loses no champion. But an end that moves in can leave a champion off the
-  grid, and an inner edge can put two champions in one cell. Keeping them all would then break rule
-  1, so just those moves are refused, and the error names the champions. That's a reason for refusal
-  which the ticket doesn't list, and on a well-filled grid it stops most moves that pass a champion.
-  The other way is to drop the stranded champion, or the worse of the two, and give up rule 10.
+None.
 
 ## Rules that must always hold
 1. Each champion sits in the one cell that its traits select.
@@ -66,6 +61,6 @@ Rules 1 to 7 hold for reported children too.
   ancestry. It keeps its place in the order of `champions`, so the same parents are drawn.
 - A move is refused for the first of these that applies: no axis has the name, the axis has no edge
   at the position, the value is NaN or would stop the edges from strictly rising, or a champion
-  would be off the grid or share a cell. If several champions would, the error may name any of them.
-  Ancestors that have been replaced never stop a move.
+  would be off the grid or share a cell, since no champion may be lost. If several champions would,
+  the error may name any of them. Ancestors that have been replaced never stop a move.
 - Moving an edge to where it stands changes nothing, even from 0 to -0.
