@@ -1,0 +1,106 @@
+// Which variation is favored when children are rated in batches.
+import random { Rng }
+
+import elites { Axis, Favoring, Grid, Rating, Search, Standing, Variation, Verdict }
+
+// Each candidate is its own rating, and a child keeps its parent's trait.
+fn better(parent: Rating, edit _rng: Rng) -> Rating {
+  Rating { ..parent, score: parent.score + 1.0 }
+}
+
+fn same(parent: Rating, edit _rng: Rng) -> Rating { parent }
+
+fn gamble(parent: Rating, edit rng: Rng, odds: F64) -> Rating {
+  if rng.float() < odds { better(parent, edit rng) } else { parent }
+}
+
+// Returns a search with a score of 0 in each of its 100 cells.
+fn filled(variations: List<Variation<Rating>>, favoring: Favoring = Favoring {}) -> Search<Rating> {
+  grid = Grid.new([Axis.even("x", 0.0, 100.0, 100)])
+  var search = Search<Rating>.new(grid, variations, favoring)
+  for x in 0..100 {
+    search.seed(Rating { score: 0.0, traits: [F64(x)] }, it => it)
+  }
+
+  search
+}
+
+fn often_and_seldom() -> Search<Rating> {
+  filled([
+    Variation.mutation("often", gamble(_, _, 0.5)),
+    Variation.mutation("seldom", gamble(_, _, 0.05)),
+  ])
+}
+
+fn is_from(search: Search<Rating>, number: Int, variation: Text) -> Bool {
+  search.waiting.get(number)?.origin.variation == variation
+}
+
+fn verdict_on(search: Search<Rating>, number: Int) -> Verdict {
+  child = search.waiting.get(number) else panic("only a waiting child is rated")
+  Verdict { number, rating: child.candidate }
+}
+
+fn report(edit search: Search<Rating>, numbers: [Int]) {
+  search.report(numbers.map(number => verdict_on(search, number)))
+}
+
+fn do_batch(edit search: Search<Rating>, children: Size, edit rng: Rng) {
+  numbers = search.hand_out(children, edit rng)
+  report(edit search, numbers)
+}
+
+fn tries_and_wins(standing: Standing) -> (Int, Int) {
+  (standing.payoff.tries, standing.payoff.wins)
+}
+
+test "batches that just fill the memory give the tries and wins that they always have" {
+  var search = often_and_seldom(), rng = random.new(1)
+  for _ in 0..1000 { do_batch(edit search, 200, edit rng) }
+  expect search.standings().map(tries_and_wins) == [(165_456, 56_070), (34_544, 1138)]
+}
+
+test "batches of one give the tries and wins that they always have" {
+  var search = often_and_seldom(), rng = random.new(1)
+  for _ in 0..200_000 { do_batch(edit search, 1, edit rng) }
+  expect tries_and_wins(search.standings()[0]) == (165_463, 82_649)
+}
+
+// Each child of "crash" crashes its job, and is dealt with by `on_crash`.
+fn standings_after_crashes<E>(on_crash: fn(edit Search<Rating>, Int) fails E) -> List<Standing> {
+  good = Variation.mutation("good", gamble(_, _, 0.05))
+  var search = filled([good, Variation.mutation("crash", same)]), rng = random.new(1)
+  for _ in 0..1000 {
+    for number in search.hand_out(10, edit rng) {
+      if is_from(search, number, "crash") {
+        on_crash(edit search, number)
+      } else {
+        report(edit search, [number])
+      }
+    }
+  }
+
+  search.standings()
+}
+
+test "a variation whose children are reported as unfit loses the favor" {
+  standings = standings_after_crashes((edit search, number) => {
+    search.report([Verdict { number, rating: none }])
+  })
+
+  expect tries_and_wins(standings[0]) == (8748, 448)
+}
+
+test "a variation whose children are withdrawn or left waiting keeps the favor" {
+  withdraws = each(true, false)
+  standings = standings_after_crashes((edit search, number) => {
+    if withdraws { search.withdraw([number]) }
+  })
+
+  [good, crash] = standings else panic("there are two variations")
+  expect crash.payoff.tries == 0 and crash.payoff.recent_win_rate == 1.0
+  expect crash.chance > 0.8
+  if withdraws {
+    expect tries_and_wins(good) == (1481, 89) and crash.withdrawn == 8519
+  }
+}
