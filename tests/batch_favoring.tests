@@ -25,6 +25,10 @@ fn filled(variations: List<Variation<Rating>>, favoring: Favoring = Favoring {})
   search
 }
 
+fn better_and_same() -> Search<Rating> {
+  filled([Variation.mutation("better", better), Variation.mutation("same", same)])
+}
+
 fn often_and_seldom() -> Search<Rating> {
   filled([
     Variation.mutation("often", gamble(_, _, 0.5)),
@@ -52,6 +56,54 @@ fn do_batch(edit search: Search<Rating>, children: Size, edit rng: Rng) {
 
 fn tries_and_wins(standing: Standing) -> (Int, Int) {
   (standing.payoff.tries, standing.payoff.wins)
+}
+
+fn is_favored(search: Search<Rating>, variation: Int) -> Bool {
+  search.standings()[variation].chance > 0.5
+}
+
+type Form = whole | singly | singly_shuffled | handed_out_in_parts
+
+// A cell is won by the first child to improve on it, so a batch's wins come before its misses.
+test "the variation that wins every cell is favored after each large batch" {
+  form = each(Form.all)
+  var search = better_and_same(), rng = random.new(1)
+  for _ in 0..10 {
+    var numbers = List<Int>()
+    part = if form == :handed_out_in_parts { 100 } else { 5000 }
+    while numbers.size < 5000 { numbers += search.hand_out(part, edit rng) }
+    if form == :singly_shuffled { rng.shuffle(edit numbers) }
+    per_report = if form is :singly | :singly_shuffled { 1 } else { 5000 }
+    for listed in numbers.chunks(per_report) { report(edit search, listed) }
+    expect search.standings()[0].chance > 0.7
+  }
+}
+
+test "the variation that wins more often gets most of the tries in large batches" {
+  (batches, children) = each((40, 5000), (100, 2000))
+  var search = often_and_seldom(), rng = random.new(each(1, 2, 3))
+  for _ in 0..batches {
+    do_batch(edit search, children, edit rng)
+    expect is_favored(search, 0)
+  }
+
+  expect search.standings()[0].payoff.tries >= 140_000
+}
+
+// Every child of "better" is unfit, and every child of "same" gets this score.
+fn do_upset_batch(edit search: Search<Rating>, children: Size, score: F64, edit rng: Rng) {
+  numbers = search.hand_out(children, edit rng)
+  search.report(numbers.map(number => {
+    rating = verdict_on(search, number).rating.map(it => Rating { ..it, score })
+    Verdict { number, rating: if is_from(search, number, "same") { rating } else { none } }
+  }))
+}
+
+test "a variation that stops paying off in large batches loses the favor" {
+  var search = better_and_same(), rng = random.new(1)
+  for _ in 0..40 { do_batch(edit search, 5000, edit rng) }
+  for score in [100.0, 101.0, 102.0] { do_upset_batch(edit search, 5000, score, edit rng) }
+  expect is_favored(search, 1)
 }
 
 test "batches that just fill the memory give the tries and wins that they always have" {
