@@ -106,6 +106,55 @@ test "a variation that stops paying off in large batches loses the favor" {
   expect is_favored(search, 1)
 }
 
+test "the favor follows what pays off while many children are always waiting" {
+  (backlog, per_turn) = each((5000, 1), (5000, 100), (10_000, 5000))
+  var search = better_and_same(), rng = random.new(1), oldest = 0
+  _ = search.hand_out(backlog, edit rng)
+  while oldest < 50_000 {
+    report(edit search, List.filled_by(per_turn, i => oldest + i))
+    oldest += per_turn
+    _ = search.hand_out(per_turn, edit rng)
+    if oldest >= 200 { expect is_favored(search, 0) }
+  }
+}
+
+test "replacing lost children partway through a large batch doesn't cost the favor" {
+  var search = better_and_same(), rng = random.new(1)
+  for _ in 0..5 {
+    var replacements = List<Int>()
+    for number in search.hand_out(5000, edit rng) {
+      if number % 100 == 99 {
+        search.withdraw([number])
+        replacements += search.hand_out(1, edit rng)
+      } else {
+        report(edit search, [number])
+      }
+    }
+
+    report(edit search, replacements)
+    expect search.standings()[0].chance > 0.7
+  }
+}
+
+test "the favor moves in one large batch, however long it took to earn in a run" {
+  var search = better_and_same(), rng = random.new(1)
+  search.run(20_000, edit rng, it => it)
+  do_upset_batch(edit search, 20_000, 1e6, edit rng)
+  expect is_favored(search, 1)
+}
+
+test "the favor moves soon in small batches, even if a large one came before" {
+  var search = better_and_same(), rng = random.new(1)
+  numbers = search.hand_out(20_000, edit rng)
+  left_waiting = each(0, 1, 10_000)
+  report(edit search, numbers[left_waiting..])
+  for batch in 0..10 {
+    do_upset_batch(edit search, 10, 100.0 + F64(batch), edit rng)
+  }
+
+  expect is_favored(search, 1)
+}
+
 test "batches that just fill the memory give the tries and wins that they always have" {
   var search = often_and_seldom(), rng = random.new(1)
   for _ in 0..1000 { do_batch(edit search, 200, edit rng) }
