@@ -10,7 +10,7 @@ None.
 4. A candidate that fills an empty cell, or beats its cell's champion, is never turned away.
 5. Merging cells keeps the best of their champions.
 6. A champion's ancestry is complete and true, even after its ancestors have been replaced.
-7. Variations that have been paying off are tried more often.
+7. Variations that have been paying off are tried more often, in large batches too.
 8. Every child that was handed out is exactly one of waiting, reported or withdrawn. None is lost,
    and none counts twice.
 9. A refused report or withdrawal changes nothing.
@@ -45,6 +45,10 @@ Rules 1 to 7 hold for reported children too.
   children take none. Seeds, runs, merges and moves leave waiting children waiting.
 - A report's ratings take effect in order of number, each against the grid and champions as they
   are by then, and its outcomes come in the order listed. Only then is a child a try.
+- If more children than the favoring's `memory` were waiting at any time during a child's wait, its
+  try is counted with a longer memory: `memory` plus the tries that its variation had during that
+  wait. So a large batch's tries all count alike, in whatever order they're reported, and together
+  they outweigh the past. Every other try is counted with `memory` itself.
 - A reported winner gets its id when it wins. Its ancestry names the parents that it was bred from,
   even if they've since been replaced or merged away.
 - A withdrawn child is no try, and moves no win rate or chance.

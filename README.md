@@ -163,6 +163,13 @@ A variation pays off when its child wins a cell. By default, a fifth of the trie
 and the rest go by each variation's win rate over about its last 200 tries. To change those, pass
 `Favoring { exploration: 0.5, memory: 1000 }`.
 
+When more than `memory` children are waiting, the memory stretches to hold them. All of a large
+batch's tries count alike, however it's split into reports, and what came before counts for at most
+`memory` tries. So the favor goes mostly by the latest batch, and can swing by luck if each batch
+has only a few wins. A child that ties with an earlier one is a miss, so a batch with many children
+for each cell may have few wins for its size. Smaller batches give a steadier favor for the same
+number of ratings.
+
 Only champions breed, so a cell is reached only if one variation can get there from another cell's
 champion. If coverage stalls, use narrower ranges or bolder variations, and merge cells afterward.
 
@@ -231,11 +238,11 @@ Standings:
 - A reported child's try goes to the variation that bred it, and `waiting` is how many of that
   variation's children are waiting. That a withdrawal goes to the right variation is only tested.
 - Counting a win never lowers a variation's recent win rate, and counting a miss never raises it.
-  After `memory` tries, the newest counts for one part in `memory` of the rate, and older ones fade.
+  After `memory` tries, the newest counts for one part in `memory` of the rate, and older ones fade,
+  unless the memory has stretched for a large batch.
   That nothing else in a run or a report moves a rate is only tested.
 - A variation with a higher recent win rate is never given a lower chance, and no chance falls below
   an even share of your `exploration`. That doesn't prove that the one with more wins is favored.
-  After a batch much larger than `memory`, it may not be (see REVIEWS.md).
 
 The package is generic, and these proofs are checked with candidates of Text, for any variations
 and any ratings. They're about calls that return or fail, so they say nothing of one in which a
@@ -245,8 +252,10 @@ batches and moves are in search.stet and waiting.stet.
 ## What's only tested
 
 - That favoring has an effect: the values of the win rates and chances, that a better rate gets
-  more tries, and that the tries follow the chances in `standings`. The tests count tries in runs,
-  so they'd miss a lean of a few percent, and don't show which variation large batches favor.
+  more tries, and that the tries follow the chances in `standings`. The tests count tries, so they'd
+  miss a lean of a few percent.
+- That large batches favor the variation that pays off, and that a batch's tries all count alike.
+  tests/batch_rates.tests draws batches with their wins in any place and their reports in any order.
 - That a search is the same however it's split into runs, and that it finds good answers.
 - That handing out and reporting one child at a time gives the same search as a run, and that
   `waiting.children()` and `waiting.count()` agree with `waiting.get`.

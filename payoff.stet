@@ -10,7 +10,7 @@ pub type Share = F64 where 0.0 <= it <= 1.0
 pub type Memory = Int where it >= 1
 
 pub data Favoring {
-  // A variation is judged by about this many of its latest tries.
+  // A variation is judged by about this many of its latest tries, or by all of a larger batch.
   memory: Memory = 200,
 
   // This share of the tries is spread evenly, so that a variation that starts to pay off late is

@@ -42,6 +42,10 @@ pub type Search<T: Owned> {
   variations: List<Variation<T>>,
   payoffs: List<Payoff>,
   favoring: Favoring,
+
+  // The latest child whose arrival left more children waiting than the favoring's memory. It and
+  // any older ones that are still waiting have been in a crowd.
+  last_crowded: Int = -1,
 } where payoffs.size == variations.size >= 1
   claim has_different_names(@variations)
 
@@ -156,7 +160,7 @@ pub fn Search.hand_out(edit self, children: Size, edit rng: Rng) -> List<Int> fa
   }
 
   // A new child's origin says how it was really made.
-  claim before Waiting<T>.add(_, child, origin, variation) {
+  claim before Waiting<T>.add(_, child, origin, variation, _) {
     (old self).variations.get(variation) is some(chosen)
       and is_child(child, origin, old @gallery, chosen)
   }
@@ -171,7 +175,9 @@ pub fn Search.hand_out(edit self, children: Size, edit rng: Rng) -> List<Int> fa
   for _ in 0..children {
     chosen = payoff.pick(@payoffs, @favoring.exploration, edit rng)
     (child, origin) = breed(@gallery, @variations[chosen], edit rng)
-    numbers.push(@waiting.add(child, origin, chosen))
+    number = @waiting.add(child, origin, chosen, @payoffs[chosen].tries)
+    if @waiting.count() > @favoring.memory { @last_crowded = number }
+    numbers.push(number)
   }
 
   numbers
@@ -308,11 +314,18 @@ fn Search.settle(edit self, verdict: Verdict) -> Outcome {
       }
     }
 
-  claim last Payoff.record(_, outcome, memory) returned _
+  // It's counted as in a run, unless the child has been in a crowd.
+  claim earlier.waiting.held_as(verdict.number) is some(held)
+    and last Payoff.record(_, outcome, memory) returned _
     and outcome == result
-    and memory == @favoring.memory
+    and memory
+      == if verdict.number <= earlier.last_crowded {
+        @favoring.memory + earlier.payoffs[held.variation].tries - held.tries
+      } else {
+        @favoring.memory
+      }
 
-  Held { child, variation } = @waiting.release(verdict.number)
+  Held { child, variation, tries } = @waiting.release(verdict.number)
   Child { candidate, origin, .. } = take child
   outcome = match verdict.rating {
     some(rating) => @gallery.offer(candidate, rating, origin) catch _ {
@@ -322,7 +335,11 @@ fn Search.settle(edit self, verdict: Verdict) -> Outcome {
   }
 
   edit payoff = @payoffs.get(variation) else panic("a waiting child's variation is this search's")
-  payoff.record(outcome, @favoring.memory)
+
+  // A batch's wins tend to come first, and in a crowd the misses that follow would fade them away.
+  // So the memory stretches over the tries that came in while this child waited.
+  stretch = if verdict.number <= @last_crowded { payoff.tries - tries } else { 0 }
+  payoff.record(outcome, @favoring.memory + stretch)
   outcome
 }
 

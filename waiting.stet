@@ -30,8 +30,8 @@ pub Refusal is Shown {
   }
 }
 
-// A child, and the position of the variation that bred it.
-internal data Held<T: Owned> { child: Child<T>, variation: Int }
+// A child, the position of the variation that bred it, and that variation's tries at the time.
+internal data Held<T: Owned> { child: Child<T>, variation: Int, tries: Int }
 
 // Where one variation's handed-out children are.
 internal data Tally { waiting: Int = 0, withdrawn: Int = 0 }
@@ -84,16 +84,23 @@ internal fn Waiting.tally(self, variation: Int) -> Tally {
 }
 
 // Returns the child's number.
-internal fn Waiting.add(edit self, take candidate: T, take origin: Origin, variation: Int) -> Int {
+internal fn Waiting.add(
+  edit self,
+  take candidate: T,
+  take origin: Origin,
+  variation: Int,
+  tries: Int,
+) -> Int {
   proved require 0 <= variation < @variation_count()
 
   claim @held_as(result) is some(held)
     and identical(held.child.candidate, old candidate)
     and identical(held.child.origin, old origin)
     and held.variation == variation
+    and held.tries == tries
 
   number = @next_number
-  _ = @held.put(number, Held { child: Child { number, candidate, origin }, variation })
+  _ = @held.put(number, Held { child: Child { number, candidate, origin }, variation, tries })
   @next_number += 1
   tally_at(edit @tallies, variation).waiting += 1
   number

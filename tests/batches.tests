@@ -219,12 +219,17 @@ fn rate_harshly(byte: u8) -> Rating? {
 
 test "handing out and reporting one child at a time gives the search that a run gives" {
   seed = each(0..5)
-  var run = seeded_search(), run_rng = random.new(seed)
+
+  // That's so even if a large batch is waiting.
+  backlog = each(0, 500)
+  var search = seeded_search(), rng = random.new(seed)
+  _ = search.hand_out(backlog, edit rng)
+
+  var run = copy search, run_rng = copy rng
   run.run(1000, edit run_rng, rate_harshly)
   expect run.standings().all(it => it.payoff.unfit > 0 and it.payoff.off_grid > 0)
 
-  var search = seeded_search(), rng = random.new(seed)
-  for number in 0..1000 {
+  for number in backlog..backlog + 1000 {
     expect search.hand_out(1, edit rng) == [number]
     child = try search.waiting.get(number)
     search.report([rated(number, rate_harshly(child.candidate))])

@@ -100,7 +100,17 @@ fn rating_for(answer: Answer) -> Rating? {
 }
 
 type Fate = waiting | reported | withdrawn
-data HandedOut { candidate: Tagged, fate: Fate = :waiting }
+
+// It notes how many tries all of the variations had had when it was handed out.
+data HandedOut {
+  candidate: Tagged,
+  tries_before: Int,
+  most_waiting: Int = 0,
+  fate: Fate = :waiting,
+}
+
+// The counts are of what happened while its child waited, and a run's child doesn't wait.
+data Try { variation: Text, outcome: Outcome, most_waiting: Int = 0, tries_meanwhile: Int = 0 }
 
 // A winner that was no champion when an edge moved is retired, since a move brings nobody back.
 data Winner { candidate: Tagged, mark: Mark, is_retired: Bool = false }
@@ -110,7 +120,7 @@ data Winner { candidate: Tagged, mark: Mark, is_retired: Bool = false }
 type Model {
   edges: List<F64> = [0.0, 1.0, 2.0, 3.0, 4.0],
   winners: List<Winner> = [],
-  tries: List<(Text, Outcome)> = [],
+  tries: List<Try> = [],
   handed_out: List<HandedOut> = [],
 }
 
@@ -177,9 +187,7 @@ fn Model.ancestry(self, id: Id) -> List<Ancestor> {
   })
 }
 
-fn Model.outcomes_of(self, name: Str) -> List<Outcome> {
-  @tries.filter(it => it.0 == name).map(it => it.1)
-}
+fn Model.tries_of(self, name: Str) -> List<Try> { @tries.filter(it => it.variation == name) }
 
 fn Model.waiting(self) -> List<Int> {
   List.filled_by(@handed_out.size, it => it).filter(it => @handed_out[it].fate == :waiting)
@@ -222,13 +230,17 @@ fn Model.count_of(self, name: Str, fate: Fate) -> Int {
 }
 
 // The tries that first fill the memory count alike, with one imagined win before them. Each later
-// one takes its share from all that came before.
-fn win_rate(outcomes: [Outcome], memory: Int) -> F64 {
-  rewards = [1.0] + outcomes.map(it => if it is :discovered | :improved { 1.0 } else { 0.0 })
-  first = min(memory, rewards.size)
-  var rate = 0.0
-  for reward in rewards[..first] { rate += reward / F64(first) }
-  for reward in rewards[first..] { rate = (rate * F64(memory - 1) + reward) / F64(memory) }
+// one takes its share from all that came before. For a child that waited in a crowd, the memory is
+// longer by its variation's tries in the meantime.
+fn win_rate(tries: [Try], memory: Int) -> F64 {
+  var rate = 1.0
+  for earlier, it in tries {
+    reward = if it.outcome is :discovered | :improved { 1.0 } else { 0.0 }
+    longest = if it.most_waiting > memory { memory + it.tries_meanwhile } else { memory }
+    parts = min(longest, earlier + 2)
+    rate = (rate * F64(parts - 1) + reward) / F64(parts)
+  }
+
   rate
 }
 
@@ -268,10 +280,10 @@ fn expect_same_waiting(search: Search<Tagged>, model: Model) {
 fn expect_same_standings(search: Search<Tagged>, model: Model, favoring: Favoring) {
   standings = search.standings()
   expect standings.map(it => it.name) == names
-  rates = names.map(name => win_rate(model.outcomes_of(name), favoring.memory))
+  rates = names.map(name => win_rate(model.tries_of(name), favoring.memory))
   total = rates[0] + rates[1] + rates[2]
   for i, standing in standings {
-    outcomes = model.outcomes_of(standing.name)
+    outcomes = model.tries_of(standing.name).map(it => it.outcome)
     expect standing.payoff.tries == outcomes.size
     expect standing.payoff.wins == outcomes.count(it => it is :discovered | :improved)
     expect standing.payoff.off_grid == outcomes.count(it => it is :off_grid)
@@ -320,7 +332,7 @@ fn run_both(
     expect child.parents.all(tag => model.champions().has(model.id_of(tag)))
     name = child.variation else panic("a child has a variation")
     outcome = model.offer(child, marks[i])
-    model.tries.push((name, outcome))
+    model.tries.push(Try { variation: name, outcome })
   }
 }
 
@@ -375,7 +387,13 @@ fn hand_out_both(edit search: Search<Tagged>, edit model: Model, edit rng: Rng, 
   for number in numbers {
     child = search.waiting.get(number) else panic("a new child is waiting")
     expect child.candidate.parents.all(tag => model.champions().has(model.id_of(tag)))
-    model.handed_out.push(HandedOut { candidate: child.candidate })
+    model.handed_out.push(HandedOut { candidate: child.candidate, tries_before: model.tries.size })
+  }
+
+  waiting = model.waiting()
+  for number in waiting {
+    edit child = model.handed_out[number]
+    child.most_waiting = max(child.most_waiting, waiting.size)
   }
 }
 
@@ -396,10 +414,12 @@ fn report_both(edit search: Search<Tagged>, edit model: Model, entries: [Entry])
   expect refusal is none and outcomes.size == entries.size
   for number in 0..model.handed_out.size {
     i = numbers.find(number) else continue
-    candidate = model.handed_out[number].candidate
+    HandedOut { candidate, tries_before, most_waiting, .. } = copy model.handed_out[number]
     :marked(mark) = answers[i] else panic("a faulty rating is refused")
     expect outcomes[i] == model.offer(candidate, mark)
-    model.tries.push((candidate.variation else panic("a child has a variation"), outcomes[i]))
+    variation = candidate.variation else panic("a child has a variation")
+    tries_meanwhile = model.tries[tries_before..].count(it => it.variation == variation)
+    model.tries.push(Try { variation, outcome: outcomes[i], most_waiting, tries_meanwhile })
     model.handed_out[number].fate = :reported
   }
 }
@@ -509,6 +529,24 @@ test "a long search in batches agrees with a plain list" {
   }
 
   follow(steps, Favoring { memory: each(1, 5, 1000), exploration: 0.4 }, seed)
+}
+
+// The number that are waiting goes above the memory and back below it, again and again.
+test "a search that's only sometimes crowded agrees with a plain list" {
+  seed = each(0..12)
+  var steps: List<Step> = [:seed(Mark { score: :lowest, place: 1 })], rng = random.new(seed)
+  for _ in 0..20 {
+    children = rng.below(9)
+    entries = List.filled_by(children, _ => Entry {
+      pick: :oldest(u8(rng.below(256))),
+      answer: :marked(any_mark(edit rng)),
+    })
+
+    steps += [:hand_out(children), :run([any_mark(edit rng)]), :report(entries)]
+    steps.push(if rng.chance(0.5) { :hand_out(1) } else { :withdraw([:newest(0)]) })
+  }
+
+  follow(steps, Favoring { memory: 6 }, seed)
 }
 
 // Generated moves are few, and often refused. These try every edge with every target, in a shuffled
