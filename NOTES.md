@@ -57,7 +57,7 @@ Rules 1 to 7 hold for reported children too.
   number was never handed out. If an entry's number and rating are both wrong, the error is about
   its number.
 - Reporting or withdrawing a child stays quick however many are waiting, and keeps no memory for it
-  unless it won.
+  unless it won. Handing it out and reporting it costs no more than a few copies of it.
 - Any one edge may be moved, and an end may become infinite or finite. From then on, seeds, runs,
   reports and merges go by the new edges, even for children that were already waiting. Nothing is
   rated again, and a child that was counted as off the grid stays counted so.

@@ -177,8 +177,10 @@ Empty cells take no memory. Each win adds a small record for ancestries, which i
 Three million children on a grid of a million cells took about 3 seconds and 540 MB, with two moves
 and a merge (test/large.stet). A move goes through every champion, and takes about half a second for
 a million. A child that's reported or withdrawn keeps no memory unless it won. Handing out a million
-and reporting them one at a time, in shuffled order, took about 2 seconds and 140 MB
-(test/many_waiting.stet).
+and reporting them one at a time, in shuffled order, took about 2 seconds and 150 MB
+(test/many_waiting.stet). Handing out and reporting a child costs a few copies of it, however many
+are waiting. Ten batches of 100, with a megabyte array in each candidate, took about 0.2 seconds
+(test/large_candidates.stet).
 
 ## What's proved
 

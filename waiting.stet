@@ -31,7 +31,8 @@ pub Refusal is Shown {
 }
 
 // A child, the position of the variation that bred it, and that variation's tries at the time.
-internal data Held<T: Owned> { child: Child<T>, variation: Int, tries: Int }
+// The child is boxed because the map shifts its entries, and a candidate may hold a large array.
+internal data Held<T: Owned> { child: Box<Child<T>>, variation: Int, tries: Int }
 
 // Where one variation's handed-out children are.
 internal data Tally { waiting: Int = 0, withdrawn: Int = 0 }
@@ -65,7 +66,7 @@ pub fn Waiting.get(self, number: Int) -> read Child<T>? {
   claim (result is not none) == @has(number)
   claim if result is some(child) { child.number == number }
 
-  (try @held.get(number)).child
+  (try @held.get(number)).child.value
 }
 
 // Goes through the waiting children in order of number, without copying them.
@@ -74,7 +75,7 @@ pub fn Waiting.children(self) -> Children<T> { Children { rest: @held.iter() } }
 pub type Children<T: Owned> { rest: sorted.Iter<Int, Held<T>> }
 
 pub Children<T> is Iterator {
-  fn next(edit self) -> read Child<T>? { (try @rest.next()).value.child }
+  fn next(edit self) -> read Child<T>? { (try @rest.next()).value.child.value }
 }
 
 internal fn Waiting.tally(self, variation: Int) -> Tally {
@@ -100,7 +101,8 @@ internal fn Waiting.add(
     and held.tries == tries
 
   number = @next_number
-  _ = @held.put(number, Held { child: Child { number, candidate, origin }, variation, tries })
+  child = Box.of(Child { number, candidate, origin })
+  _ = @held.put(number, Held { child, variation, tries })
   @next_number += 1
   tally_at(edit @tallies, variation).waiting += 1
   number
