@@ -240,9 +240,11 @@ Standings:
 - A reported child's try goes to the variation that bred it, and `waiting` is how many of that
   variation's children are waiting. That a withdrawal goes to the right variation is only tested.
 - Counting a win never lowers a variation's recent win rate, and counting a miss never raises it.
-  After `memory` tries, the newest counts for one part in `memory` of the rate, and older ones fade,
-  unless the memory has stretched for a large batch.
+  After `memory` tries, the newest counts for one part in `memory` of the rate, and older ones fade.
   That nothing else in a run or a report moves a rate is only tested.
+- If more than `memory` children were waiting at some time during a child's wait, the memory for its
+  try is longer by the tries that its variation had during that wait. Every other try is counted
+  with `memory` itself.
 - A variation with a higher recent win rate is never given a lower chance, and no chance falls below
   an even share of your `exploration`. That doesn't prove that the one with more wins is favored.
 
@@ -273,4 +275,5 @@ and withdrawals.
 
 These are checked on every call, and would panic if they were false: that a win rate stays between 0
 and 1, that there's a variation with a chance of being tried, that the arithmetic in `Axis.even`
-stays finite, and that a report or withdrawal that has passed its checks can be carried out.
+stays finite, that a stretched memory is no shorter and fits in an Int, and that a report or
+withdrawal that has passed its checks can be carried out.

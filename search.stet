@@ -66,6 +66,7 @@ pub type Search<T: Owned> {
   // What `seed` and `run` do with each rating is claimed in proved.stet.
   claim every pub method except [merge_cells, move_edge] { @gallery.improves_on(old @gallery) }
   claim every pub method except [run, report] { identical(@payoffs, old @payoffs) }
+  claim every pub method except [hand_out] { @last_crowded == old @last_crowded }
   claim every pub method except [hand_out, report, withdraw] { identical(@waiting, old @waiting) }
   claim every pub method except [seed, run, report, merge_cells, move_edge] {
     identical(@gallery, old @gallery)
@@ -85,6 +86,7 @@ pub fn Search.new(
       and result.gallery.champions.is_empty()
       and result.waiting.count() == 0
       and result.waiting.handed_out() == 0
+      and result.last_crowded == -1
       and identical(result.variations, old variations)
       and identical(result.favoring, favoring)
       and every payoff in result.payoffs { identical(payoff, Payoff {}) }
@@ -159,10 +161,19 @@ pub fn Search.hand_out(edit self, children: Size, edit rng: Rng) -> List<Int> fa
     }
   }
 
+  // The waiting children become a crowd only if there are now more of them than the memory.
+  claim @last_crowded
+    == if succeeds and children > 0 and @waiting.count() > @favoring.memory {
+      @waiting.handed_out() - 1
+    } else {
+      old @last_crowded
+    }
+
   // A new child's origin says how it was really made.
-  claim before Waiting<T>.add(_, child, origin, variation, _) {
+  claim before Waiting<T>.add(_, child, origin, variation, tries) {
     (old self).variations.get(variation) is some(chosen)
       and is_child(child, origin, old @gallery, chosen)
+      and tries == (old self).payoffs[variation].tries
   }
 
   // Its variation is picked by the chances as they stand.
@@ -335,11 +346,9 @@ fn Search.settle(edit self, verdict: Verdict) -> Outcome {
   }
 
   edit payoff = @payoffs.get(variation) else panic("a waiting child's variation is this search's")
-
-  // A batch's wins tend to come first, and in a crowd the misses that follow would fade them away.
-  // So the memory stretches over the tries that came in while this child waited.
-  stretch = if verdict.number <= @last_crowded { payoff.tries - tries } else { 0 }
-  payoff.record(outcome, @favoring.memory + stretch)
+  was_crowded = verdict.number <= @last_crowded
+  memory = if was_crowded { payoff.stretch(@favoring.memory, tries) } else { @favoring.memory }
+  payoff.record(outcome, memory)
   outcome
 }
 
