@@ -28,6 +28,13 @@ test "a faulty grid's message names the axis" {
   }) == "two axes are called Tilt"
 }
 
+test "an even axis's message says when an end isn't finite" {
+  (low, high) = each((0.0, F64.infinity()), (-F64.infinity(), 0.0), (0.0, nan))
+  ranges = each(1, 3)
+  expect message_of(() => { _ = Axis.even("i", low, high, ranges) })
+    == "both ends of the axis i have to be finite, for its ranges to be even"
+}
+
 test "a faulty search's message says what it lacks" {
   expect message_of(() => { _ = new_search([]) }) == "a search needs at least one variation"
   variations = [
