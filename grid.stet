@@ -8,7 +8,11 @@ import ./spacing
 // The position of one range on each axis, in the grid's order.
 pub type Cell = List<Int>
 
-pub type GridError = too_few_edges(Text) | edges_not_rising(Text) | repeated_axis(Text)
+pub type GridError =
+  | too_few_edges(Text)
+  | edges_not_rising(Text)
+  | repeated_axis(Text)
+  | end_not_finite(Text)
 
 pub GridError is Shown {
   fn text(self) -> Text {
@@ -16,6 +20,8 @@ pub GridError is Shown {
       :too_few_edges(name) => "the axis {name} needs at least one range, and so two edges"
       :edges_not_rising(name) => "each edge of the axis {name} has to be above the one before"
       :repeated_axis(name) => "two axes are called {name}"
+      :end_not_finite(name) =>
+        "both ends of the axis {name} have to be finite, for its ranges to be even"
     }
   }
 }

@@ -21,7 +21,44 @@ test "an axis needs a range, and edges that rise" {
   expect Axis.new("a", [1.0]) fails :too_few_edges("a")
   expect Axis.even("a", 0.0, 1.0, 0) fails :too_few_edges("a")
   expect Axis.new("a", [0.0, 1.0, each(1.0, 0.5, nan)]) fails :edges_not_rising("a")
-  expect Axis.even("a", 1.0, each(1.0, 0.0, nan, F64.infinity()), 4) fails :edges_not_rising("a")
+  expect Axis.even("a", 1.0, each(1.0, 0.0), each(3, 4)) fails :edges_not_rising("a")
+  expect Axis.even("a", 1.0, each(nan, F64.infinity()), 4) fails :end_not_finite("a")
+  expect Axis.even("a", 0.0, F64.infinity(), 0) fails :too_few_edges("a")
+  expect Axis.new("a", [0.0, F64.infinity()]) succeeds
+}
+
+fn error_of(make: fn() -> Axis fails GridError) -> GridError? {
+  _ = make() catch e { return e }
+  none
+}
+
+const odd_edges: List<F64> = [
+  -F64.infinity(),
+  -1e308,
+  -1.0,
+  -0.0,
+  0.0,
+  1.0,
+  1e308,
+  F64.infinity(),
+  nan,
+]
+
+test "an axis is refused for the first reason that's true of it" {
+  (low, high) = (each(odd_edges), each(odd_edges))
+  not_rising: GridError? = if low < high { none } else { :edges_not_rising("a") }
+  expect error_of(() => Axis.new("a", [low, high])) == not_rising
+
+  ranges = each(0, 1, 3)
+  expected: GridError? = if ranges == 0 {
+    :too_few_edges("a")
+  } else if not low.is_finite() or not high.is_finite() {
+    :end_not_finite("a")
+  } else {
+    not_rising
+  }
+
+  expect error_of(() => Axis.even("a", low, high, ranges)) == expected
 }
 
 test "an even axis gives each whole number its own range" {
@@ -84,7 +121,12 @@ test "an even axis spans any two numbers that have room between them" (
   b: F64,
   ranges: Ranges,
 ) {
-  if not a.is_finite() or not b.is_finite() or a == b {
+  if not a.is_finite() or not b.is_finite() {
+    expect Axis.even("size", a, b, ranges) fails :end_not_finite("size")
+    return
+  }
+
+  if a == b {
     expect Axis.even("size", a, b, ranges) fails :edges_not_rising("size")
     return
   }
