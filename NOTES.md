@@ -21,8 +21,9 @@ Rules 1 to 7 hold for reported children too.
 
 ## Other rules
 - Each edge from `Axis.even` is the float nearest to its exact place. An end of up to 15 digits
-  means the decimal that it prints as, so 0.1 to 0.9 in eight ranges has an edge at exactly 0.3. An
-  end that's infinite or NaN is refused.
+  means the decimal that it prints as, so 0.1 to 0.9 in eight ranges has an edge at exactly 0.3.
+- `Axis.even` is refused for the first of these that applies: it has no ranges, an end is infinite
+  or NaN, or its edges wouldn't rise. Each has an error of its own, which names the axis.
 - Merging means moving one map to a coarser grid. The maps of two searches can't be combined.
 - A candidate off the grid is turned away, and isn't put in the nearest cell.
 - An ancestry holds no candidates. A search keeps every winner's record, even if no champion

@@ -141,7 +141,7 @@ applies:
 
 | Call | What it does |
 |-|-|
-| `Axis.new(name, edges)`, `Axis.even(name, low, high, ranges)` | Cut a trait into ranges. Each includes its lower edge, and the last includes its upper edge too. `Axis.new` takes infinite edges, for open ends. |
+| `Axis.new(name, edges)`, `Axis.even(name, low, high, ranges)` | Cut a trait into ranges. Each includes its lower edge, and the last includes its upper edge too. `Axis.new` takes infinite edges, for open ends. `Axis.even` fails with `:end_not_finite(name)` unless both ends are finite. |
 | `Grid.new(axes)` | Has a cell for each combination of ranges. A cell is a list with one range's position for each axis, and `grid.cell_of(traits)` finds it. |
 | `Variation.mutation(name, f)`, `Variation.crossover(name, f)` | Make a child from one champion or two. `f` is a named function, which may have stored arguments, as in `nudge(_, _, 0.1)`. |
 | `Search<T>.new(grid, variations, favoring)` | Starts an empty search. `favoring` is optional. |

@@ -68,7 +68,7 @@ pub fn Axis.new(name: Str, edges: [F64]) -> Axis fails GridError {
 // Makes an axis whose ranges are equally wide. Both ends have to be finite.
 pub fn Axis.even(name: Str, low: F64, high: F64, ranges: Size) -> Axis fails GridError {
   if ranges == 0 { fail :too_few_edges(name) }
-  Axis.new(name, spacing.evenly(low, high, ranges) else fail :edges_not_rising(name))
+  Axis.new(name, spacing.evenly(low, high, ranges) else fail :end_not_finite(name))
 }
 
 pub fn Axis.range_count(self) -> Int { @edges.size - 1 }
