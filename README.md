@@ -118,6 +118,14 @@ change the search. Separate reports take effect in the order that you make them.
 judged against the grid and champions as they are by then, and only then counts as a try. Seeds,
 runs, merges and moves of an edge leave waiting children waiting.
 
+**If a child crashes or hangs its own job, report it as unfit,** with
+`Verdict { number, rating: none }`. Withdraw a child only for reasons that have nothing to do with
+it, such as a lost machine. The search can't know why a job crashed, so a withdrawal is no try, and
+moves no chance. Each variation starts with the highest win rate, so one whose children are always
+withdrawn, or left waiting, never loses the favor that it starts with. In one test, such a variation
+took 8,519 of 10,000 children, and the search had 89 wins. With those children reported as unfit, it
+took 1,252, and the search had 448.
+
 A report or withdrawal with a mistake changes nothing. It fails with a `Refusal`, which has the
 first wrong entry's `number`, and its `mistake`: `:never_handed_out`, `:no_longer_waiting`,
 `:listed_twice` or `:bad_rating(error)`.
@@ -150,7 +158,7 @@ applies:
 | `search.hand_out(children, edit rng)` | Breeds that many children without rating them, and returns their numbers. Those count from 0, are never reused, and aren't champions' ids. |
 | `search.waiting.get(number)`, `.children()`, `.count()` | Read one waiting child, go through them all in order of number, or count them. Each has its `number`, `candidate` and `origin`, which names its variation and parents. |
 | `search.report(verdicts)` | Takes a list of `Verdict { number, rating }`, where a rating of none means unfit. Returns one of a seed's five outcomes for each, in the order listed. |
-| `search.withdraw(numbers)` | Drops waiting children, as when a job crashes. They count as no try. |
+| `search.withdraw(numbers)` | Drops waiting children that went unrated through no fault of their own, as when a machine is lost. They count as no try. |
 | `search.merge_cells(coarser)` | Moves to a grid with the same axes and ends, and some of the same edges. |
 | `search.move_edge(axis, position, value)` | Moves one edge of the axis with that name, counting from 0. Any edge may move, up or down, and an end may become infinite or finite. |
 | `search.standings()` | Gives each variation's tries, wins, off-grid and unfit children, and chance of being tried next, and how many of its children are `waiting` or were `withdrawn`. |

@@ -352,8 +352,9 @@ fn Search.settle(edit self, verdict: Verdict) -> Outcome {
   outcome
 }
 
-// Drops waiting children that will never be rated. They count as no try. If any number is wrong,
-// nothing changes.
+// Drops waiting children that will never be rated, for a reason such as a lost machine. They count
+// as no try, so one that crashes or hangs its own job should be reported as unfit instead. If any
+// number is wrong, nothing changes.
 pub fn Search.withdraw(edit self, numbers: [Int]) fails Refusal {
   spec earlier = old @waiting
 
