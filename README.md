@@ -43,6 +43,8 @@ fn main() {
   search.run(20_000, edit rng, rate)
 
   Console.print("coverage: {search.gallery.coverage()}")
+
+  // After a long search, reading every ancestry can take far longer than the search did.
   for cell, champion in search.gallery.champions {
     ancestors = search.gallery.ancestry(cell).size - 1
     Console.print("{cell} holds {champion.score.round()}, after {ancestors} ancestors")
@@ -165,7 +167,7 @@ applies:
 | `search.gallery.champions` | Is the map, from each filled cell to its champion's `id`, `candidate`, `score` and `traits`. |
 | `search.gallery.coverage()` | Returns the share of the cells that are filled, from 0 to 1. |
 | `search.gallery.best()`, `.champion_for(traits)` | Return the top champion, or the one in the cell that those traits select. |
-| `search.gallery.ancestry(cell)` | Lists a champion's ancestors, oldest first, and then the champion. Each has its `id`, `score`, `traits` and `origin`, which names its variation and parents. |
+| `search.gallery.ancestry(cell)` | Lists a champion's ancestors, oldest first, and then the champion. Each has its `id`, `score`, `traits` and `origin`, which names its variation and parents. The list can be huge (see below). |
 
 A variation pays off when its child wins a cell. By default, a fifth of the tries are spread evenly,
 and the rest go by each variation's win rate over about its last 200 tries. To change those, pass
@@ -189,6 +191,12 @@ and reporting them one at a time, in shuffled order, took about 2 seconds and 15
 (test/many_waiting.stet). Handing out and reporting a child costs a few copies of it, however many
 are waiting. Ten batches of 100, with a megabyte array in each candidate, took about 0.2 seconds
 (test/large_candidates.stet).
+
+**An ancestry can be huge,** and reading one takes time for each entry. With a crossover and scores
+that keep rising, a champion descends from a large part of all earlier winners. Two million children
+on a grid of 100 by 100 took 0.4 seconds, but their ancestries averaged 280,000 entries and 0.09
+seconds each. Reading all 10,000, as the first example's loop does, would take about a quarter of an
+hour. After a long search, read only the ancestries that you need.
 
 ## What's proved
 
