@@ -174,11 +174,12 @@ and the rest go by each variation's win rate over about its last 200 tries. To c
 `Favoring { exploration: 0.5, memory: 1000 }`.
 
 When more than `memory` children are waiting, the memory stretches to hold them. All of a large
-batch's tries count alike, however it's split into reports, and what came before counts for at most
-`memory` tries. So the favor goes mostly by the latest batch, and can swing by luck if each batch
-has only a few wins. A child that ties with an earlier one is a miss, so a batch with many children
-for each cell may have few wins for its size. Smaller batches give a steadier favor for the same
-number of ratings.
+batch's tries count alike, however it's split into reports, and the tries from before it was handed
+out count for at most `memory`. That leaves two limits:
+- The favor goes mostly by the latest batch, so it can swing if each batch has only a few wins, or
+  if two variations both win all that they can. A child that ties with an earlier one is a miss, so
+  that's likeliest with many children for each cell. Smaller batches give a steadier favor.
+- A run or a new batch that's rated partway through a large batch fades it, like any older tries.
 
 Only champions breed, so a cell is reached only if one variation can get there from another cell's
 champion. If coverage stalls, use narrower ranges or bolder variations, and merge cells afterward.
