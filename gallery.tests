@@ -1,7 +1,5 @@
 import ./grid { Axis }
 
-const nan = 0.0 / 0.0
-
 // It has four cells, each one unit wide.
 fn by_size() -> Gallery<Text> { Gallery.new(Grid.new([Axis.even("size", 0.0, 4.0, 4)])) }
 
@@ -45,8 +43,8 @@ test "a candidate that's off the grid isn't kept" {
 
 test "a faulty rating is refused" {
   var gallery = by_size()
-  expect gallery.enter("a", nan, 1.0) fails :nan_score
-  expect gallery.enter("a", 1.0, nan) fails :nan_trait("size")
+  expect gallery.enter("a", F64.nan(), 1.0) fails :nan_score
+  expect gallery.enter("a", 1.0, F64.nan()) fails :nan_trait("size")
   two_traits = Rating { score: 1.0, traits: [1.0, 2.0] }
   expect gallery.offer("a", two_traits, Origin {}) fails :wrong_trait_count(2)
   expect gallery.champions.is_empty()

@@ -1,28 +1,26 @@
 import math { pi, tau }
 
-const nan = 0.0 / 0.0
-
 test "a range includes its lower edge, and the last includes its upper edge too" {
   axis = Axis.new("size", [0.0, 1.0, 5.0])
   expect axis.range_count() == 2
   expect axis.range_of(0.0) == 0 and axis.range_of(-0.0) == 0 and axis.range_of(0.999) == 0
   expect axis.range_of(1.0) == 1 and axis.range_of(5.0) == 1
-  expect axis.range_of(each(-0.001, 5.001, nan, F64.infinity())) is none
+  expect axis.range_of(each(-0.001, 5.001, F64.nan(), F64.infinity())) is none
 }
 
 test "infinite edges leave an axis open at its ends" {
   axis = Axis.new("tilt", [-F64.infinity(), 0.0, F64.infinity()])
   expect axis.range_of(-F64.infinity()) == 0 and axis.range_of(1e300) == 1
-  expect axis.range_of(nan) is none
+  expect axis.range_of(F64.nan()) is none
 }
 
 test "an axis needs a range, and edges that rise" {
   expect Axis.new("a", []) fails :too_few_edges("a")
   expect Axis.new("a", [1.0]) fails :too_few_edges("a")
   expect Axis.even("a", 0.0, 1.0, 0) fails :too_few_edges("a")
-  expect Axis.new("a", [0.0, 1.0, each(1.0, 0.5, nan)]) fails :edges_not_rising("a")
+  expect Axis.new("a", [0.0, 1.0, each(1.0, 0.5, F64.nan())]) fails :edges_not_rising("a")
   expect Axis.even("a", 1.0, each(1.0, 0.0), each(3, 4)) fails :edges_not_rising("a")
-  expect Axis.even("a", 1.0, each(nan, F64.infinity()), 4) fails :end_not_finite("a")
+  expect Axis.even("a", 1.0, each(F64.nan(), F64.infinity()), 4) fails :end_not_finite("a")
   expect Axis.even("a", 0.0, F64.infinity(), 0) fails :too_few_edges("a")
   expect Axis.new("a", [0.0, F64.infinity()]) succeeds
 }
@@ -41,7 +39,7 @@ const odd_edges: List<F64> = [
   1.0,
   1e308,
   F64.infinity(),
-  nan,
+  F64.nan(),
 ]
 
 test "an axis is refused for the first reason that's true of it" {
@@ -208,7 +206,7 @@ test "an edge moves just when the new edges would make an axis" {
   var edges = copy choices[each(0..3)]
   grid = Grid.new([Axis.new("size", edges)])
   position = each(0..edges.size)
-  value = each(-far, -1.0, -0.0, 0.0, 5e-324, 0.5, 1.0, 2.0, far, nan)
+  value = each(-far, -1.0, -0.0, 0.0, 5e-324, 0.5, 1.0, 2.0, far, F64.nan())
   edges[position] = value
   axis = Axis.new("size", edges) catch _ {
     expect grid.with_edge("size", position, value) fails :bad_value(_)
@@ -221,8 +219,8 @@ test "an edge moves just when the new edges would make an axis" {
 test "an edge has to exist to be moved" {
   grid = Grid.new([Axis.new("size", [0.0, 1.0])])
   position = each(-1, 2, Int.min_value(), Int.max_value())
-  expect grid.with_edge("size", position, nan) fails :no_such_edge(position)
-  expect grid.with_edge("Size", position, nan) fails :no_such_axis("Size")
+  expect grid.with_edge("size", position, F64.nan()) fails :no_such_edge(position)
+  expect grid.with_edge("Size", position, F64.nan()) fails :no_such_axis("Size")
   expect Grid.new([]).with_edge("size", 0, 0.0) fails :no_such_axis("size")
 }
 

@@ -1,43 +1,13 @@
 // Hands children out, and takes their ratings back later.
 import random { Rng }
 
-import elites { Axis, Favoring, Grid, Mistake, Origin, Rating, Refusal, Search, Variation, Verdict }
+import elites { Favoring, Mistake, Origin, Rating, Refusal, Search, Variation }
 
 import ./bits { rate, seeded_search }
-
-const nan = 0.0 / 0.0
-
-// Each child is a fresh random number, so that it can be told from the others.
-fn draw(_parent: u64, edit rng: Rng) -> u64 { rng.next() }
-
-fn at(score: F64, place: F64) -> Rating { Rating { score, traits: [place] } }
-
-fn rated(number: Int, rating: Rating?) -> Verdict { Verdict { number, rating } }
-
-fn grid_of(edges: [F64]) -> Grid { Grid.new([Axis.new("place", edges)]) }
-
-fn unseeded() -> Search<u64> {
-  Search<u64>.new(grid_of([0.0, 1.0, 2.0, 3.0]), [Variation.mutation("draw", draw)])
-}
-
-// Returns a search with one seed, that has handed out this many children.
-fn with_waiting(children: Size) -> Search<u64> {
-  var search = unseeded(), rng = random.new(1)
-  search.seed(0, _ => at(5.0, 0.5))
-  _ = search.hand_out(children, edit rng)
-  search
-}
-
-fn waiting_numbers<T: Owned>(search: Search<T>) -> List<Int> {
-  search.waiting.children().map(child => child.number)
-}
+import ./small { ancestor_ids, at, grid_of, rated, unseeded, waiting_numbers, with_waiting }
 
 fn champion_ids(search: Search<u64>) -> List<Int> {
   search.gallery.champions.map((_, champion) => Int(champion.id)).sorted()
-}
-
-fn ancestor_ids(search: Search<u64>, range: Int) -> List<Int> {
-  search.gallery.ancestry([range]).map(ancestor => Int(ancestor.id))
 }
 
 test "children that are handed out wait, and aren't tries" {
@@ -135,14 +105,14 @@ test "a child that waits through a merge is judged on the coarser grid" {
 
 test "a report with a mistake is refused whole" {
   (second, mistake) = each(
-    (rated(1, at(nan, 0.5)), Mistake.bad_rating(:nan_score)),
-    (rated(1, at(1.0, nan)), Mistake.bad_rating(:nan_trait("place"))),
+    (rated(1, at(F64.nan(), 0.5)), Mistake.bad_rating(:nan_score)),
+    (rated(1, at(1.0, F64.nan())), Mistake.bad_rating(:nan_trait("size"))),
     (
       rated(1, Rating { score: 1.0, traits: [0.5, 0.5] }),
       Mistake.bad_rating(:wrong_trait_count(2)),
     ),
     (rated(0, at(6.0, 0.5)), Mistake.listed_twice),
-    (rated(0, at(nan, 0.5)), Mistake.listed_twice),
+    (rated(0, at(F64.nan(), 0.5)), Mistake.listed_twice),
     (rated(7, at(6.0, 0.5)), Mistake.never_handed_out),
     (rated(3, none), Mistake.never_handed_out),
     (rated(-1, none), Mistake.never_handed_out),
@@ -163,12 +133,12 @@ test "a report with a mistake is refused whole" {
 
 test "a refusal is for the first wrong entry in the order listed" {
   var search = with_waiting(3)
-  expect search.report([rated(7, at(6.0, 0.5)), rated(1, at(nan, 0.5))]) fails Refusal {
+  expect search.report([rated(7, at(6.0, 0.5)), rated(1, at(F64.nan(), 0.5))]) fails Refusal {
     number: 7,
     mistake: :never_handed_out,
   }
 
-  expect search.report([rated(2, at(nan, 0.5)), rated(-1, none)]) fails Refusal {
+  expect search.report([rated(2, at(F64.nan(), 0.5)), rated(-1, none)]) fails Refusal {
     number: 2,
     mistake: :bad_rating(:nan_score),
   }

@@ -5,8 +5,6 @@ import elites { Axis, Grid, Rating, Search, Variation, Verdict }
 
 import ./bits { flip, rate, splice }
 
-const nan = 0.0 / 0.0
-
 fn message_of<E: Shown>(action: fn() fails E) -> Text {
   action() catch e { return "{e}" }
   "no failure"
@@ -29,7 +27,7 @@ test "a faulty grid's message names the axis" {
 }
 
 test "an even axis's message says when an end isn't finite" {
-  (low, high) = each((0.0, F64.infinity()), (-F64.infinity(), 0.0), (0.0, nan))
+  (low, high) = each((0.0, F64.infinity()), (-F64.infinity(), 0.0), (0.0, F64.nan()))
   ranges = each(1, 3)
   expect message_of(() => { _ = Axis.even("i", low, high, ranges) })
     == "both ends of the axis i have to be finite, for its ranges to be even"
@@ -54,11 +52,11 @@ test "a faulty search's message says what it lacks" {
 test "a faulty rating's message says which part is wrong" {
   var search = new_search([Variation.mutation("Flip", flip)])
   expect message_of(() => {
-    search.seed(0, _ => Rating { score: nan, traits: [0.0, 0.0] })
+    search.seed(0, _ => Rating { score: F64.nan(), traits: [0.0, 0.0] })
   }) == "a candidate's score isn't a number"
 
   expect message_of(() => {
-    search.seed(0, _ => Rating { score: 0.0, traits: [0.0, nan] })
+    search.seed(0, _ => Rating { score: 0.0, traits: [0.0, F64.nan()] })
   }) == "a candidate's Tilt isn't a number"
 
   expect message_of(() => {
@@ -78,7 +76,7 @@ test "a refused report's message says which child is wrong, and how" {
     (2, "child 2 has a faulty rating: a candidate's Tilt isn't a number"),
   )
 
-  faulty = Verdict { number, rating: Rating { score: 0.0, traits: [0.0, nan] } }
+  faulty = Verdict { number, rating: Rating { score: 0.0, traits: [0.0, F64.nan()] } }
   expect message_of(() => { search.report([Verdict { number: 0, rating: none }, faulty]) })
     == message
 }

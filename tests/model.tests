@@ -83,7 +83,7 @@ fn value_of(target: Target) -> F64 {
     :above(place) => F64(place) + 0.5
     :lowest => -F64.infinity()
     :highest => F64.infinity()
-    :nan => 0.0 / 0.0
+    :nan => F64.nan()
   }
 }
 
@@ -93,7 +93,7 @@ fn rating_of(mark: Mark?) -> Rating? {
 
 fn rating_for(answer: Answer) -> Rating? {
   match answer {
-    :nan_score => Rating { score: 0.0 / 0.0, traits: [1.0] }
+    :nan_score => Rating { score: F64.nan(), traits: [1.0] }
     :two_traits => Rating { score: 1.0, traits: [1.0, 1.0] }
     :marked(mark) => rating_of(mark)
   }

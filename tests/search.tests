@@ -3,6 +3,7 @@ import random { Rng }
 import elites { Ancestor, Axis, Grid, Id, Rating, Search, Variation }
 
 import ./bits { champions_in_order, flip, grid_of, rate, seeded_search }
+import ./small { draw }
 
 test "a search finds the best of every kind" {
   var search = seeded_search(), rng = random.new(each(0..5))
@@ -31,8 +32,6 @@ test "a search that scores by a negated cost finds the cheapest of every kind" {
 }
 
 fn rate_by_cost(byte: u8) -> Rating { Rating { ..rate(byte), score: -1.0 - F64(byte) } }
-
-fn draw(_parent: u64, edit rng: Rng) -> u64 { rng.next() }
 
 fn draw_for_two(_first: u64, _second: u64, edit rng: Rng) -> u64 { rng.next() }
 
@@ -73,13 +72,13 @@ test "a run needs a champion to breed from" {
 
 test "a faulty rating stops a run" {
   var search = seeded_search(), rng = random.new(1)
-  expect search.run(9, edit rng, _ => Rating { score: 0.0 / 0.0, traits: [1.0] }) fails :nan_score
+  expect search.run(9, edit rng, _ => Rating { score: F64.nan(), traits: [1.0] }) fails :nan_score
   expect champions_in_order(search) == [0]
 }
 
 test "a faulty rating fails a seed or a run, and isn't counted as a try" {
   var search = seeded_search(), rng = random.new(1)
-  nan_trait = Rating { score: 1.0, traits: [0.0 / 0.0] }
+  nan_trait = Rating { score: 1.0, traits: [F64.nan()] }
   expect search.seed(1, _ => nan_trait) fails :nan_trait("ones")
   expect search.run(9, edit rng, _ => nan_trait) fails :nan_trait("ones")
   no_traits = Rating { score: 1.0, traits: [] }
