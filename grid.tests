@@ -85,6 +85,11 @@ test "an even axis may be very wide, or far from zero" {
   for i in 0..100 { expect times.range_of(start + F64(i)) == i }
 }
 
+test "an even axis between neighboring floats has room for just one range" {
+  expect Axis.even("a", 1.0, 1.0000000000000002, 1).edges == [1.0, 1.0000000000000002]
+  expect Axis.even("a", 1.0, 1.0000000000000002, each(2, 3)) fails :edges_not_rising("a")
+}
+
 type Ranges = Int where 1 <= it <= 60
 type Width = Int where 1 <= it <= 1_000_000
 

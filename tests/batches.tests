@@ -182,6 +182,44 @@ test "a withdrawal with a mistake is refused whole, for its first wrong number" 
   expect waiting_numbers(search) == [0, 2] and search.standings() == before
 }
 
+fn has_win_rate(search: Search<u64>, expected: F64) -> Bool {
+  (search.standings()[0].payoff.recent_win_rate - expected).abs() <= 1e-12
+}
+
+test "a batch is large if it ever had more children than the memory" {
+  (children, expected) = each((2, 1.0 / 4.0), (3, 1.0 / 3.0))
+  var search = with_waiting(children, Favoring { memory: 2 })
+  if children == 3 { search.withdraw([2]) }
+  search.report([rated(0, none), rated(1, none)])
+  expect has_win_rate(search, expected)
+}
+
+test "the memory stretches for a child that a large batch joined, and not for a later one" {
+  var search = with_waiting(1, Favoring { memory: 2 }), rng = random.new(2)
+  _ = search.hand_out(2, edit rng)
+  search.withdraw([1, 2])
+  expect search.hand_out(1, edit rng) == [3]
+  search.run(2, edit rng, _ => none)
+  expect has_win_rate(search, 0.25)
+  search.report([rated(3, at(6.0, 0.5))])
+  expect has_win_rate(search, 0.625)
+  search.report([rated(0, none)])
+  expect has_win_rate(search, 0.5)
+}
+
+test "a copy of a search has waiting children and champions of its own" {
+  var original = with_waiting(2, Favoring { memory: 2 })
+  var copied = copy original
+  expect copied.report([rated(0, at(6.0, 0.5))]) == [:improved]
+  copied.withdraw([1])
+
+  standing = original.standings()[0]
+  expect waiting_numbers(original) == [0, 1] and champion_ids(original) == [0]
+  expect standing.payoff.tries == 0 and standing.withdrawn == 0
+  expect original.report([rated(0, at(1.0, 0.5))]) == [:no_better]
+  expect copied.gallery.best()?.score == 6.0
+}
+
 fn rate_harshly(byte: u8) -> Rating? {
   if byte % 7 == 3 { return none }
   if byte % 5 == 1 { at(1.0, 99.0) } else { rate(byte) }

@@ -1,8 +1,9 @@
 import random
 
-import elites { NotAMerge }
+import elites { Favoring, NotAMerge }
 
 import ./bits { champions_in_order, grid_of, rate, seeded_search }
+import ./small { places, plant, unseeded }
 
 test "merged cells keep the best of their champions, with their ancestries" {
   var search = seeded_search(), rng = random.new(1)
@@ -11,6 +12,13 @@ test "merged cells keep the best of their champions, with their ancestries" {
   search.merge_cells(grid_of(3))
   expect champions_in_order(search) == [0xc0, 0xf8, 0xff]
   expect search.gallery.ancestry([1]) == ancestry
+}
+
+test "a merged cell takes the place in the map of the first cell that it's made of" {
+  var search = unseeded(favoring: Favoring { memory: 2 })
+  for (score, size) in [(1.0, 2.5), (2.0, 0.5), (3.0, 1.5)] { plant(edit search, score, [size]) }
+  search.merge_cells(small.grid_of([0.0, 1.0, 3.0]))
+  expect places(search) == [([1], 2), ([0], 1)]
 }
 
 test "a search carries on after a merge" {

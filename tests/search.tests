@@ -1,9 +1,9 @@
 import random { Rng }
 
-import elites { Ancestor, Axis, Grid, Id, Rating, Search, Variation }
+import elites { Ancestor, Axis, Favoring, Grid, Id, Rating, Search, Variation }
 
 import ./bits { champions_in_order, flip, grid_of, rate, seeded_search }
-import ./small { draw }
+import ./small { draw, plant, with_one_seed }
 
 test "a search finds the best of every kind" {
   var search = seeded_search(), rng = random.new(each(0..5))
@@ -51,6 +51,13 @@ test "the random numbers that a variation uses aren't used again" {
   }
 }
 
+test "a score of 0 ties with -0, and the least float above it wins" {
+  var search = with_one_seed(Favoring { memory: 2 })
+  expect plant(edit search, -0.0, [1.5]) == :discovered
+  expect plant(edit search, 0.0, [1.5]) == :no_better
+  expect plant(edit search, 5e-324, [1.5]) == :improved
+}
+
 test "an unfit candidate is never kept" {
   var search = seeded_search(), rng = random.new(1)
   expect search.seed(0xff, _ => none) == :unfit
@@ -86,6 +93,17 @@ test "a faulty rating fails a seed or a run, and isn't counted as a try" {
   expect search.run(9, edit rng, _ => no_traits) fails :wrong_trait_count(0)
   expect champions_in_order(search) == [0]
   expect search.standings() == seeded_search().standings()
+}
+
+test "a rating fails for its score, then its count of traits, and then its first NaN trait" {
+  grid = Grid.new([Axis.even("a", 0.0, 1.0, 1), Axis.even("b", 0.0, 1.0, 1)])
+  var search = Search<u64>.new(grid, [Variation.mutation("draw", draw)])
+  expect plant(edit search, F64.nan(), [F64.nan()]) fails :nan_score
+  expect plant(edit search, 1.0, [F64.nan()]) fails :wrong_trait_count(1)
+  expect plant(edit search, 1.0, [F64.nan(), F64.nan()]) fails :nan_trait("a")
+
+  // That's so even if an earlier trait is off the grid.
+  expect plant(edit search, 1.0, [9.0, F64.nan()]) fails :nan_trait("b")
 }
 
 data OutOfTime {}
