@@ -5,13 +5,14 @@ import random { Rng }
 
 import elites { Axis, Grid, Rating, Search, Variation, Verdict }
 
+import ../tests/orders { Order }
+
 const weights = 8192
 const children = 2000
 
 // The list is copied once for each child, when it's bred.
 const most_copies = 8
 
-type Order = oldest_first | newest_first | shuffled
 type Ending = losing | winning | withdrawn
 
 data Job { waiting: Size, order: Order, ending: Ending }
@@ -30,14 +31,8 @@ fn time_of<T: Owned + Copy>(seed: T, job: Job) -> Duration {
   started = Clock.monotonic()
   var score = 0.0
   for _ in 0..children / job.waiting {
-    var numbers = search.hand_out(job.waiting, edit rng)
-    match job.order {
-      :oldest_first => {}
-      :newest_first => numbers.reverse()
-      :shuffled => rng.shuffle(edit numbers)
-    }
-
-    for number in numbers {
+    numbers = search.hand_out(job.waiting, edit rng)
+    for number in job.order.arrange(numbers, edit rng) {
       if search.waiting.get(number) is none { panic("it was just handed out") }
       score += 1.0
       match job.ending {

@@ -3,24 +3,13 @@ import random { Rng }
 
 import elites { Axis, Favoring, Grid, Rating, Search, Standing, Variation, Verdict }
 
-// Each candidate is its own rating, and a child keeps its parent's trait.
-fn better(parent: Rating, edit _rng: Rng) -> Rating {
-  Rating { ..parent, score: parent.score + 1.0 }
-}
-
-fn same(parent: Rating, edit _rng: Rng) -> Rating { parent }
-
-fn gamble(parent: Rating, edit rng: Rng, odds: F64) -> Rating {
-  if rng.float() < odds { better(parent, edit rng) } else { parent }
-}
+import ./climbing { as_is, better, gamble, same }
 
 // Returns a search with a score of 0 in each of its 100 cells.
 fn filled(variations: List<Variation<Rating>>, favoring: Favoring = Favoring {}) -> Search<Rating> {
   grid = Grid.new([Axis.even("x", 0.0, 100.0, 100)])
   var search = Search<Rating>.new(grid, variations, favoring)
-  for x in 0..100 {
-    search.seed(Rating { score: 0.0, traits: [F64(x)] }, it => it)
-  }
+  for x in 0..100 { search.seed(Rating { score: 0.0, traits: [F64(x)] }, as_is) }
 
   search
 }
@@ -138,7 +127,7 @@ test "replacing lost children partway through a large batch doesn't cost the fav
 
 test "the favor moves in one large batch, however long it took to earn in a run" {
   var search = better_and_same(), rng = random.new(1)
-  search.run(20_000, edit rng, it => it)
+  search.run(20_000, edit rng, as_is)
   do_upset_batch(edit search, 20_000, 1e6, edit rng)
   expect is_favored(search, 1)
 }

@@ -2,20 +2,21 @@
 // reports in any order, and checks that each variation is judged by how its whole batch did.
 import random { Rng }
 
-import elites { Favoring, Grid, Rating, Search, Standing, Variation, Verdict }
+import elites { Favoring, Grid, Memory, Rating, Search, Standing, Variation, Verdict }
 
-type Memory = Int where 1 <= it <= 40
-type Children = Int where 1 <= it <= 400
+import ./orders { Order }
+
+type ShortMemory = Int where 1 <= it <= 40
+type ChildCount = Int where 1 <= it <= 400
 type Tenths = Int where 0 <= it <= 10
-type Order = oldest_first | newest_first | shuffled
 
 // How many of a variation's children win, and which.
 data Luck { tenths: Tenths, winners: Order }
 
 data Batch {
-  beyond_memory: Children,
-  per_hand_out: Children,
-  per_report: Children,
+  beyond_memory: ChildCount,
+  per_hand_out: ChildCount,
+  per_report: ChildCount,
   reported: Order,
   luck: [Luck; 2],
 }
@@ -34,22 +35,12 @@ fn seeded(memory: Memory) -> Search<Int> {
   search
 }
 
-fn arranged(take numbers: List<Int>, order: Order, edit rng: Rng) -> List<Int> {
-  match order {
-    :oldest_first => {}
-    :newest_first => numbers.reverse()
-    :shuffled => rng.shuffle(edit numbers)
-  }
-
-  numbers
-}
-
 fn pick_winners(search: Search<Int>, luck: [Luck; 2], edit rng: Rng) -> Set<Int> {
   var winners = Set<Int>()
   for i, name in names {
     own = search.waiting.children().filter(it => it.origin.variation == name).map(it => it.number)
     count = own.size * luck[i].tenths / 10
-    winners.extend(arranged(own, luck[i].winners, edit rng)[..count])
+    winners.extend(luck[i].winners.arrange(own, edit rng)[..count])
   }
 
   winners
@@ -62,7 +53,7 @@ fn carry_out(edit search: Search<Int>, batch: Batch, memory: Memory, edit rng: R
   }
 
   winners = pick_winners(search, batch.luck, edit rng)
-  in_order = arranged(numbers, batch.reported, edit rng)
+  in_order = batch.reported.arrange(numbers, edit rng)
   for listed in in_order.chunks(batch.per_report) {
     // A winner's score is above all of those that take effect before it.
     top = search.gallery.best()?.score.to_int() else panic("the seed won")
@@ -85,7 +76,7 @@ fn fair_rates(earlier: Standing, later: Standing, memory: Memory) -> (F64, F64) 
 }
 
 test "after a large batch, the variation that did better has the higher chance" (
-  memory: Memory,
+  memory: ShortMemory,
   batches: List<Batch>,
   seed: Int,
 ) {

@@ -1,26 +1,30 @@
-import random { Rng }
+import random
 
 import elites { Favoring, Grid, Rating, Search, Variation }
 
-fn step(number: Int, edit _rng: Rng, change: Int) -> Int { number + change }
+import ./climbing { as_is, better, gamble, worse }
 
-// It has one cell, so only the variation that leads toward a higher score can win.
-fn climber(favoring: Favoring) -> Search<Int> {
-  variations = [Variation.mutation("up", step(_, _, 1)), Variation.mutation("down", step(_, _, -1))]
-  var search = Search<Int>.new(Grid.new([]), variations, favoring)
-  search.seed(0, higher_is_better)
+// It has one cell, so only a variation that leads toward a higher score can win.
+fn seeded(variations: List<Variation<Rating>>, favoring: Favoring) -> Search<Rating> {
+  var search = Search<Rating>.new(Grid.new([]), variations, favoring)
+  search.seed(Rating { score: 0.0, traits: [] }, as_is)
   search
 }
 
-fn higher_is_better(number: Int) -> Rating { Rating { score: F64(number), traits: [] } }
+fn climber(favoring: Favoring) -> Search<Rating> {
+  seeded([Variation.mutation("up", better), Variation.mutation("down", worse)], favoring)
+}
+
+// These scores are above any that a climb has reached, so from then on only "down" can win.
+fn upside_down(candidate: Rating) -> Rating { Rating { ..candidate, score: 1e6 - candidate.score } }
 
 test "a variation that pays off gets most of the tries, and the other still gets some" {
   var search = climber(Favoring {}), rng = random.new(each(0..5))
-  search.run(2000, edit rng, higher_is_better)
+  search.run(2000, edit rng, as_is)
   [up, down] = search.standings() else panic("there are two variations")
   expect up.name == "up" and up.payoff.tries + down.payoff.tries == 2000
   expect up.payoff.wins == up.payoff.tries and down.payoff.wins == 0
-  expect search.gallery.best()?.candidate == up.payoff.wins
+  expect search.gallery.best()?.candidate.score == F64(up.payoff.wins)
 
   // Half of the exploration's fifth is 200 tries.
   expect 150 < down.payoff.tries < 300
@@ -29,14 +33,14 @@ test "a variation that pays off gets most of the tries, and the other still gets
 
 test "the favor moves when another variation starts to pay off" {
   var search = climber(Favoring {}), rng = random.new(each(0..5))
-  search.run(5000, edit rng, higher_is_better)
-  search.run(2000, edit rng, number => Rating { score: F64(1_000_000 - number), traits: [] })
+  search.run(5000, edit rng, as_is)
+  search.run(2000, edit rng, upside_down)
   expect search.standings()[1].chance > 0.85
 }
 
 test "with full exploration, no variation is favored" {
   var search = climber(Favoring { exploration: 1.0 }), rng = random.new(each(0..5))
-  search.run(2000, edit rng, higher_is_better)
+  search.run(2000, edit rng, as_is)
   expect search.standings().all(it => it.chance == 0.5 and 900 < it.payoff.tries < 1100)
 }
 
@@ -47,10 +51,6 @@ test "children that are unfit are counted, and seeds aren't" {
   expect search.standings().sum(it => it.payoff.unfit) == 30
 }
 
-fn gamble(number: Int, edit rng: Rng, odds: F64) -> Int {
-  if rng.chance(odds) { number + 1 } else { number }
-}
-
 // Late in a search, hundreds of tries may pass between one win and the next.
 test "the better variation is favored even when wins are rare" {
   variations = [
@@ -58,9 +58,8 @@ test "the better variation is favored even when wins are rare" {
     Variation.mutation("hardly ever", gamble(_, _, 0.0004)),
   ]
 
-  var search = Search<Int>.new(Grid.new([]), variations), rng = random.new(each(0..3))
-  search.seed(0, higher_is_better)
-  search.run(50_000, edit rng, higher_is_better)
+  var search = seeded(variations, Favoring {}), rng = random.new(each(0..3))
+  search.run(50_000, edit rng, as_is)
   expect search.standings()[0].payoff.tries > 35_000
 }
 
@@ -68,8 +67,8 @@ test "the better variation is favored even when wins are rare" {
 test "a short memory moves the favor sooner than a long one" {
   (memory, low, high) = each((5, 0.89, 0.91), (200, 0.4, 0.6), (100_000, 0.1, 0.2))
   var search = climber(Favoring { memory }), rng = random.new(each(0..5))
-  search.run(5000, edit rng, higher_is_better)
-  search.run(300, edit rng, number => Rating { score: F64(1_000_000 - number), traits: [] })
+  search.run(5000, edit rng, as_is)
+  search.run(300, edit rng, upside_down)
   expect low < search.standings()[1].chance < high
 }
 
@@ -81,12 +80,11 @@ test "a variation is tried as often as its standing says" {
   ]
 
   favoring = Favoring { memory: 50, exploration: each(0.0, 0.2, 0.6) }
-  var search = Search<Int>.new(Grid.new([]), variations, favoring), rng = random.new(1)
-  search.seed(0, higher_is_better)
+  var search = seeded(variations, favoring), rng = random.new(1)
   var due = [0.0; 3]
   for _ in 0..20_000 {
     for i, standing in search.standings() { due[i] += standing.chance }
-    search.run(1, edit rng, higher_is_better)
+    search.run(1, edit rng, as_is)
   }
 
   tries = search.standings().map(it => it.payoff.tries)
