@@ -144,13 +144,14 @@ test "the favor moves soon in small batches, even if a large one came before" {
   expect is_favored(search, 1)
 }
 
-test "batches that just fill the memory give the tries and wins that they always have" {
+// These figures are exact, so that they'd show a memory that stretched for a batch that fits in it.
+test "batches that just fill the memory give most tries to the variation that wins more often" {
   var search = often_and_seldom(), rng = random.new(1)
   for _ in 0..1000 { do_batch(edit search, 200, edit rng) }
   expect search.standings().map(tries_and_wins) == [(165_456, 56_070), (34_544, 1138)]
 }
 
-test "batches of one give the tries and wins that they always have" {
+test "batches of one give most tries to the variation that wins more often" {
   var search = often_and_seldom(), rng = random.new(1)
   for _ in 0..200_000 { do_batch(edit search, 1, edit rng) }
   expect tries_and_wins(search.standings()[0]) == (165_463, 82_649)

@@ -40,17 +40,23 @@ table Score | value: F64 {
   highest   | F64.infinity()
 }
 
-// The grid starts out going from 0 to 4, so the first and last of these are off it.
+// A trait. The grid starts out going from 0 to 4, so the first and last of these are off it.
 type Place = Int where -1 <= it <= 5
+
+// The grid starts with five edges, so the first and last of these name none of them.
+type EdgePosition = Int where -1 <= it <= 5
+
+// The first of these is never handed out, and the others soon are.
+type ChildNumber = Int where -1 <= it <= 5
 
 // A merge is to this many even ranges. The grid starts with four, so three is never a merge.
 type Ranges = Int where 1 <= it <= 4
 
 data Mark { score: Score, place: Place }
 
-// Most generated entries name a waiting child by its place among them, so that a list of several
+// Most generated entries name a waiting child by its rank among them, so that a list of several
 // is often accepted. The others give a plain number, which is often wrong.
-type Pick = oldest(u8) | newest(u8) | number(Place)
+type Pick = oldest(u8) | newest(u8) | number(ChildNumber)
 type Answer = marked(Mark?) | nan_score | two_traits
 data Entry { pick: Pick, answer: Answer }
 type BatchSize = Int where 0 <= it <= 12
@@ -66,7 +72,7 @@ type Step =
   | failed_run(List<Mark?>)
   | merge(Ranges)
   | merge_across(u8)
-  | move(Place, Target)
+  | move(EdgePosition, Target)
   | hand_out(BatchSize)
   | report(List<Entry>)
   | withdraw(List<Pick>)
@@ -508,6 +514,14 @@ fn any_mark(edit rng: Rng) -> Mark? {
   Mark { score: Score.all[rng.below(Score.all.size)], place: rng.below(7) - 1 }
 }
 
+// Each entry gives a usable rating for a different child, so long as enough are waiting.
+fn any_entries(count: Size, edit rng: Rng) -> List<Entry> {
+  List.filled_by(count, _ => Entry {
+    pick: :oldest(u8(rng.below(256))),
+    answer: :marked(any_mark(edit rng)),
+  })
+}
+
 // Generated reports are often refused. These mostly aren't, and they mix batches that have waited
 // through seeds, runs and merges.
 test "a long search in batches agrees with a plain list" {
@@ -519,11 +533,7 @@ test "a long search in batches agrees with a plain list" {
       steps.push(:merge(if round == 2 { 2 } else { 1 }))
     }
 
-    entries = List.filled_by(8, _ => Entry {
-      pick: :oldest(u8(rng.below(256))),
-      answer: :marked(any_mark(edit rng)),
-    })
-
+    entries = any_entries(8, edit rng)
     steps += [:report(entries + [Entry { pick: :newest(0), answer: :nan_score }]), :report(entries)]
     steps.push(:withdraw([:newest(3), :oldest(1)]))
   }
@@ -537,11 +547,7 @@ test "a search that's only sometimes crowded agrees with a plain list" {
   var steps: List<Step> = [:seed(Mark { score: :lowest, place: 1 })], rng = random.new(seed)
   for _ in 0..20 {
     children = rng.below(9)
-    entries = List.filled_by(children, _ => Entry {
-      pick: :oldest(u8(rng.below(256))),
-      answer: :marked(any_mark(edit rng)),
-    })
-
+    entries = any_entries(children, edit rng)
     steps += [:hand_out(children), :run([any_mark(edit rng)]), :report(entries)]
     steps.push(if rng.chance(0.5) { :hand_out(1) } else { :withdraw([:newest(0)]) })
   }

@@ -77,14 +77,11 @@ test "a run needs a champion to breed from" {
   expect search.run(1, edit rng, rate) fails :no_champions
 }
 
-test "a faulty rating stops a run" {
-  var search = seeded_search(), rng = random.new(1)
-  expect search.run(9, edit rng, _ => Rating { score: F64.nan(), traits: [1.0] }) fails :nan_score
-  expect champions_in_order(search) == [0]
-}
-
 test "a faulty rating fails a seed or a run, and isn't counted as a try" {
   var search = seeded_search(), rng = random.new(1)
+  nan_score = Rating { score: F64.nan(), traits: [1.0] }
+  expect search.seed(1, _ => nan_score) fails :nan_score
+  expect search.run(9, edit rng, _ => nan_score) fails :nan_score
   nan_trait = Rating { score: 1.0, traits: [F64.nan()] }
   expect search.seed(1, _ => nan_trait) fails :nan_trait("ones")
   expect search.run(9, edit rng, _ => nan_trait) fails :nan_trait("ones")
