@@ -8,6 +8,7 @@ must only panic explicitly
 import ./gallery
 import ./grid
 import ./history
+import ./move_error
 import ./payoff
 import ./search
 import ./variation
@@ -17,7 +18,7 @@ pub type Axis = grid.Axis
 pub type Cell = grid.Cell
 pub type Grid = grid.Grid
 pub type GridError = grid.GridError
-pub type MoveError = grid.MoveError
+pub type MoveError = move_error.MoveError
 
 pub type Champion<T: Owned> = gallery.Champion<T>
 pub type Gallery<T: Owned> = gallery.Gallery<T>

@@ -2,8 +2,9 @@
 
 must only panic explicitly
 
-import ./grid { Cell, Grid, MoveError }
+import ./grid { Cell, Grid }
 import ./history { Ancestor, History, Id, Origin }
+import ./move_error { MoveError }
 
 // A higher score is better. There's one trait for each of the grid's axes, in the same order.
 pub data Rating { score: F64, traits: List<F64> }
@@ -53,21 +54,7 @@ pub type Gallery<T: Owned> {
 internal fn Gallery.new(take grid: Grid) -> Gallery<T> { Gallery { grid } }
 
 // Returns the share of the cells that have a champion, from 0 to 1.
-pub fn Gallery.coverage(self) -> F64 { F64(@champions.size) / float_cell_count(@grid) }
-
-// This is a float because a grid may have more cells than an Int can count.
-fn float_cell_count(grid: Grid) -> F64 {
-  claim result >= 1.0
-
-  var cells = 1.0
-  for axis in grid.axes {
-    invariant cells >= 1.0
-
-    cells *= F64(axis.range_count())
-  }
-
-  cells
-}
+pub fn Gallery.coverage(self) -> F64 { F64(@champions.size) / @grid.rounded_cell_count() }
 
 // Returns the champion of the cell that these traits select.
 pub fn Gallery.champion_for(self, traits: [F64]) -> read Champion<T>? {
@@ -231,21 +218,20 @@ internal fn check_rating(rating: Rating, grid: Grid) fails RatingError {
   }
 }
 
-// Seeds and runs only improve on a gallery, so they never lower the figure that a user sees.
+// Seeds, runs and reports only improve on a gallery, so they never lower the figure that a user
+// sees.
 pub proof fn coverage_never_shrinks<T: Owned>(later: Gallery<T>, earlier: Gallery<T>) {
   require later.improves_on(earlier)
 
   claim later.coverage() >= earlier.coverage()
 
-  share_rises(later.champions.size, earlier.champions.size, float_cell_count(later.grid))
+  share_rises(later.champions.size, earlier.champions.size, later.grid.rounded_cell_count())
 }
 
 proof fn share_rises(more: Size, fewer: Size, cells: F64) {
   require fewer <= more, cells >= 1.0
 
   claim F64(more) / cells >= F64(fewer) / cells
-
-  prove 0.0 <= F64(fewer) <= F64(more) <= 1e17
 }
 
 // The claims are written in these terms.

@@ -35,6 +35,14 @@ test "coverage counts the cells of every axis, even if there are more than an In
   expect gallery.coverage() == 0.5.powi(axes)
 }
 
+test "coverage on a grid of over 2^53 cells rounds the count at each axis" {
+  grid = Grid.new(List.filled_by(36, i => Axis.even("trait {i}", 0.0, 1.0, 3)))
+  var gallery = Gallery<Text>.new(grid)
+  _ = gallery.offer("only", Rating { score: 1.0, traits: List.filled(36, 0.9) }, Origin {})
+  expect grid.cell_count() == 150_094_635_296_999_121
+  expect gallery.coverage() == 6.662463305375668e-18
+}
+
 test "a candidate that's off the grid isn't kept" {
   var gallery = by_size()
   expect gallery.enter("huge", 9.0, each(4.5, -0.5, F64.infinity())) == :off_grid

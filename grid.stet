@@ -2,7 +2,7 @@
 
 must only panic explicitly
 
-import ./history { Id }
+import ./move_error { MoveError }
 import ./spacing
 
 // The position of one range on each axis, in the grid's order.
@@ -22,26 +22,6 @@ pub GridError is Shown {
       :repeated_axis(name) => "two axes are called {name}"
       :end_not_finite(name) =>
         "both ends of the axis {name} have to be finite, for its ranges to be even"
-    }
-  }
-}
-
-// Why an edge wasn't moved. If several apply, it's the first.
-pub type MoveError =
-  | no_such_axis(Text)
-  | no_such_edge(Int)
-  | bad_value(F64)
-  | champion_off_grid(Id)
-  | champions_share_cell(Id, Id)
-
-pub MoveError is Shown {
-  fn text(self) -> Text {
-    match self {
-      :no_such_axis(name) => "no axis is called {name}"
-      :no_such_edge(position) => "the axis has no edge at position {position}"
-      :bad_value(value) => "the edge can't move to {value}, since the edges have to keep rising"
-      :champion_off_grid(id) => "the move would leave champion {id} off the grid"
-      :champions_share_cell(a, b) => "the move would put champions {a} and {b} in one cell"
     }
   }
 }
@@ -148,6 +128,21 @@ pub fn Grid.cell_of(self, traits: [F64]) -> Cell? {
 pub fn Grid.cell_count(self) -> Int? {
   var count = 1
   for axis in @axes { count = try count.checked_mul(axis.range_count()) }
+  count
+}
+
+// Counts the cells in a float, which has room for more than an Int does. It isn't made from
+// `cell_count`, since past 2^53 cells that would round differently, and so change `coverage`.
+internal fn Grid.rounded_cell_count(self) -> F64 {
+  claim result >= 1.0
+
+  var count = 1.0
+  for axis in @axes {
+    invariant count >= 1.0
+
+    count *= F64(axis.range_count())
+  }
+
   count
 }
 

@@ -7,8 +7,9 @@ import random { Rng }
 import ./gallery {
   Champion, Gallery, NotAMerge, Outcome, Rating, RatingError, check_rating, is_usable,
 }
-import ./grid { Grid, MoveError }
+import ./grid { Grid }
 import ./history { Origin }
+import ./move_error { MoveError }
 import ./payoff { Favoring, Payoff }
 import ./variation { Variation }
 import ./waiting { Child, Held, Refusal, Verdict, Waiting }

@@ -36,6 +36,8 @@ fn Fraction.of(value: F64) -> Fraction? {
 
 // Returns `whole` times `base` to the power `exponent`.
 fn Fraction.scaled(whole: Int, base: Int, exponent: Int) -> Fraction {
+  // `decimal_digits` gives exponents within 400 of zero, and `Fraction.of` gives binary ones within
+  // 1,153. Any round bound above those would do, to show that the exponent's magnitude is a Size.
   require -2000 <= exponent <= 2000
 
   Fraction {
