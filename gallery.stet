@@ -132,7 +132,7 @@ internal fn Gallery.merge_cells(edit self, take coarser: Grid) fails NotAMerge {
   claim never panics
 
   if not coarser.is_merge_of(@grid) { fail NotAMerge {} }
-  entries = replace(edit @champions, Map()).into_list()
+  entries = @take_champions()
   spec before = entries
   var merged = Map<Cell, Champion<T>>()
   for at, (_, champion) in take entries {
@@ -167,46 +167,63 @@ internal fn Gallery.move_to(edit self, take moved: Grid) fails MoveError {
   claim if succeeds { identical(@grid, old moved) and @has_champions_of(old self) }
   claim never panics
 
-  cells = @cells_on(moved)
+  var places = @places_on(moved)
+  spec planned = places
 
   // Parents are drawn by position, so the champions keep their order.
-  entries = replace(edit @champions, Map()).into_list()
+  entries = @take_champions()
   spec before = entries
   var placed = Map<Cell, Champion<T>>()
   for at, (_, champion) in take entries {
+    invariant places.size == planned.size and every i in at..places.size { places[i] == planned[i] }
     invariant placed.size == at and every i in 0..at {
-      placed.key_at(i) == cells.key_at(i) and identical(placed.value_at(i), before[i].1)
+      placed.key_at(i) == planned[i].0 and identical(placed.value_at(i), before[i].1)
     }
 
-    if at >= cells.size { panic("each champion has been given a cell") }
-    placed[cells.key_at(at)] = champion
+    // The cell is taken out of the list, since copying it would slow a move down.
+    cell = replace(edit places[at].0, Cell())
+    _ = placed.put(cell, champion)
   }
 
   @champions = placed
   @grid = moved
 }
 
-// Returns the cell that each champion would have on another grid, in the champions' order. Each
-// needs one to itself, or it would either be lost or sit in a cell that its traits don't select.
-fn Gallery.cells_on(self, other: Grid) -> Map<Cell, Id> fails MoveError {
+// Empties the map, and returns its entries in order. A map's keys can't be changed in place, so a
+// merge or a move builds a new one. It has to take the champions out of the old one to do so, since
+// a candidate may be too large to copy, or of a type that can't be copied at all.
+fn Gallery.take_champions(edit self) -> List<(Cell, Champion<T>)> {
+  claim result.size == old @champions.size
+
+  replace(edit @champions, Map()).into_list()
+}
+
+// Lists the cell that each champion would have on another grid, with its id, in the champions'
+// order. Each needs one to itself, or it would either be lost or sit in a cell that its traits
+// don't select.
+fn Gallery.places_on(self, other: Grid) -> List<(Cell, Id)> fails MoveError {
   claim succeeds == @fits_on(other)
+  claim if succeeds { result.size == @champions.size }
+  claim if succeeds { result.all_distinct(place => place.0) }
   claim if succeeds {
-    result.size == @champions.size
-      and every i in 0..result.size { other.holds(result.key_at(i), @traits_at(i)) }
+    every i, place in result { other.holds(place.0, @traits_at(i)) }
   }
 
+  // Going by the map's size lets the compiler see that `move_to` gets a cell for each champion.
   var cells = Map<Cell, Id>()
-  for at in 0..@champions.size {
-    invariant cells.size == at and every i in 0..at { other.holds(cells.key_at(i), @traits_at(i)) }
+  while cells.size < @champions.size {
+    decreases @champions.size - cells.size
+    invariant cells.size <= @champions.size
+    invariant every i in 0..cells.size { other.holds(cells.key_at(i), @traits_at(i)) }
 
-    champion = @champions.value_at(at)
+    champion = @champions.value_at(cells.size)
     cell = other.cell_of(champion.traits) else fail :champion_off_grid(champion.id)
     if cells.put(cell, champion.id) is some(rival) {
       fail :champions_share_cell(rival, champion.id)
     }
   }
 
-  cells
+  cells.into_list()
 }
 
 // A champion whose score is NaN could never be beaten, so it would hold its cell for good.
