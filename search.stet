@@ -12,7 +12,7 @@ import ./history { Origin }
 import ./move_error { MoveError }
 import ./payoff { Favoring, Payoff }
 import ./variation { Variation }
-import ./waiting { Child, Held, Refusal, Verdict, Waiting }
+import ./waiting { Child, Held, Refusal, Verdict, Waiting, tally_at }
 
 pub type SearchError = no_variations | repeated_variation(Text) | no_champions
 
@@ -262,21 +262,14 @@ pub fn Search.report(edit self, verdicts: [Verdict]) -> ignorable List<Outcome> 
 }
 
 fn Search.check_report(self, verdicts: [Verdict]) fails Refusal {
-  spec numbers = numbers_of(verdicts)
-
   claim succeeds == @accepts(verdicts)
 
-  var listed = Set<Int>()
-  for at, verdict in verdicts {
-    invariant @waiting.can_release(numbers[..at]) and are_usable(verdicts[..at], @gallery.grid)
-    invariant every other: Int { listed.has(other) == numbers[..at].has(other) }
+  @waiting.check_entries(verdicts, it => it.number, it => fault_in(it, @gallery.grid))
+}
 
-    @waiting.check_off(verdict.number, edit listed)
-    rating = verdict.rating else continue
-    check_rating(rating, @gallery.grid) catch error {
-      fail Refusal { number: verdict.number, mistake: :bad_rating(error) }
-    }
-  }
+fn fault_in(verdict: Verdict, grid: Grid) -> RatingError? {
+  check_rating(try verdict.rating, grid) catch error { return error }
+  none
 }
 
 // Returns the positions of a report's entries.
@@ -415,7 +408,7 @@ pub fn Search.standings(self) -> List<Standing> {
     standing.name == @variations[i].name
       and identical(standing.payoff, @payoffs[i])
       and standing.waiting == @waiting.count_of(i)
-      and standing.withdrawn == @waiting.tally(i).withdrawn
+      and standing.withdrawn == @waiting.tallies[i].withdrawn
       and identical(standing.chance, payoff.chances(@payoffs, @favoring.exploration)[i])
   }
 
@@ -424,8 +417,8 @@ pub fn Search.standings(self) -> List<Standing> {
     name: @variations[i].name,
     payoff: @payoffs[i],
     chance: chances[i],
-    waiting: @waiting.tally(i).waiting,
-    withdrawn: @waiting.tally(i).withdrawn,
+    waiting: tally_at(@waiting.tallies, i).waiting,
+    withdrawn: tally_at(@waiting.tallies, i).withdrawn,
   })
 }
 

@@ -41,7 +41,7 @@ pub type Waiting<T: Owned> {
   // Unlike a Map, this keeps its order and gives memory back as children leave.
   held: SortedMap<Int, Held<T>> = SortedMap.new(),
   next_number: Int = 0,
-  tallies: List<Tally>,
+  internal readonly tallies: List<Tally>,
 }
   claim @held.is_valid() and @next_number >= 0
 
@@ -78,12 +78,6 @@ pub Children<T> is Iterator {
   fn next(edit self) -> read Child<T>? { (try @rest.next()).value.child.value }
 }
 
-internal fn Waiting.tally(self, variation: Int) -> Tally {
-  proved require 0 <= variation < @variation_count()
-
-  tally_at(@tallies, variation)
-}
-
 // Returns the child's number.
 internal fn Waiting.add(
   edit self,
@@ -108,11 +102,29 @@ internal fn Waiting.add(
   number
 }
 
-// Checks the next number of a report or a withdrawal, and adds it to those that have been listed.
-internal fn Waiting.check_off(self, number: Int, edit listed: Set<Int>) fails Refusal {
-  if not 0 <= number < @next_number { fail Refusal { number, mistake: :never_handed_out } }
-  if not @held.has(number) { fail Refusal { number, mistake: :no_longer_waiting } }
-  if not listed.add(number) { fail Refusal { number, mistake: :listed_twice } }
+// Fails for the first wrong entry of a report or a withdrawal. An entry's number is checked before
+// its rating, if it has one.
+internal fn Waiting.check_entries<T: Owned, Entry>(
+  self,
+  entries: [Entry],
+  number_of: pure fn(Entry) -> Int,
+  fault_in: pure fn(Entry) -> RatingError?,
+) fails Refusal {
+  spec numbers = entries.map(entry => number_of(entry))
+
+  claim succeeds == (@can_release(numbers) and every entry in entries { fault_in(entry) is none })
+
+  var listed = Set<Int>()
+  for at, entry in entries {
+    invariant @can_release(numbers[..at]) and every done in entries[..at] { fault_in(done) is none }
+    invariant every other: Int { listed.has(other) == numbers[..at].has(other) }
+
+    number = number_of(entry)
+    if not 0 <= number < @next_number { fail Refusal { number, mistake: :never_handed_out } }
+    if not @held.has(number) { fail Refusal { number, mistake: :no_longer_waiting } }
+    if not listed.add(number) { fail Refusal { number, mistake: :listed_twice } }
+    if fault_in(entry) is some(error) { fail Refusal { number, mistake: :bad_rating(error) } }
+  }
 }
 
 // Gives up a child that has been reported or withdrawn.
@@ -131,14 +143,7 @@ internal fn Waiting.withdraw(edit self, numbers: [Int]) fails Refusal {
     @is_without(old self, numbers) and @withdrawn() == (old self).withdrawn() + numbers.size
   }
 
-  var listed = Set<Int>()
-  for at, number in numbers {
-    invariant @can_release(numbers[..at])
-    invariant every other: Int { listed.has(other) == numbers[..at].has(other) }
-
-    @check_off(number, edit listed)
-  }
-
+  @check_entries(numbers, number => number, _ => none)
   for at, number in numbers {
     invariant @is_without(old self, numbers[..at])
     invariant @withdrawn() == (old self).withdrawn() + at
@@ -148,7 +153,7 @@ internal fn Waiting.withdraw(edit self, numbers: [Int]) fails Refusal {
   }
 }
 
-fn tally_at(tallies: [Tally], variation: Int) -> edit Tally {
+internal fn tally_at(tallies: [Tally], variation: Int) -> edit Tally {
   tallies.get(variation) else panic("each variation has a tally")
 }
 
