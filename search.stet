@@ -130,8 +130,7 @@ pub fn Search.run<T: Owned, E>(
 ) fails E | RatingError | SearchError {
   if @gallery.champions.is_empty() { fail SearchError.no_champions }
   for _ in 0..children {
-    chosen = payoff.pick(@payoffs, @favoring.exploration, edit rng)
-    (child, origin) = breed(@gallery, @variations[chosen], edit rng)
+    (chosen, child, origin) = @breed_next(edit rng)
     outcome = match rate(child) {
       some(rating) => @gallery.offer(child, rating, origin)
       none => Outcome.unfit
@@ -185,8 +184,7 @@ pub fn Search.hand_out(edit self, children: Size, edit rng: Rng) -> List<Int> fa
   if @gallery.champions.is_empty() { fail :no_champions }
   var numbers = List<Int>()
   for _ in 0..children {
-    chosen = payoff.pick(@payoffs, @favoring.exploration, edit rng)
-    (child, origin) = breed(@gallery, @variations[chosen], edit rng)
+    (chosen, child, origin) = @breed_next(edit rng)
     number = @waiting.add(child, origin, chosen, @payoffs[chosen].tries)
     if @waiting.count() > @favoring.memory { @last_crowded = number }
     numbers.push(number)
@@ -420,6 +418,13 @@ pub fn Search.standings(self) -> List<Standing> {
     waiting: tally_at(@waiting.tallies, i).waiting,
     withdrawn: tally_at(@waiting.tallies, i).withdrawn,
   })
+}
+
+// Picks a variation by the chances as they stand, and returns its position and a child of it.
+inline fn Search.breed_next(self, edit rng: Rng) -> (Int, T, Origin) {
+  chosen = payoff.pick(@payoffs, @favoring.exploration, edit rng)
+  (child, origin) = breed(@gallery, @variations[chosen], edit rng)
+  (chosen, child, origin)
 }
 
 fn breed<T: Owned>(gallery: Gallery<T>, variation: Variation<T>, edit rng: Rng) -> (T, Origin) {
