@@ -65,15 +65,6 @@ internal fn Payoff.record(edit self, outcome: Outcome, memory: Memory) {
   @recent_win_rate = Share.of(rate) else panic("a mean of wins and misses is from 0 to 1")
 }
 
-// A batch's wins tend to come first, and in a large one the misses that follow would fade them.
-// This lengthens the memory by the tries since a child was handed out, so that they count alike.
-internal fn Payoff.stretch(self, memory: Memory, tries_then: Int) -> Memory {
-  claim result == memory + @tries - tries_then
-
-  if not 0 <= tries_then <= @tries { panic("a variation's tries only go up") }
-  memory.checked_add(@tries - tries_then) else panic("both are counts of children")
-}
-
 // Returns each variation's chance of being tried next. Apart from the share that's spread evenly,
 // those are in proportion to the recent win rates.
 pub fn chances(payoffs: [Payoff], exploration: Share) -> List<F64> {

@@ -9,6 +9,7 @@ import ./gallery {
 }
 import ./grid { Grid }
 import ./history { Origin }
+import ./large_batches { LargeBatches, WaitStart }
 import ./move_error { MoveError }
 import ./payoff { Favoring, Payoff }
 import ./variation { Variation }
@@ -43,10 +44,7 @@ pub type Search<T: Owned> {
   variations: List<Variation<T>>,
   payoffs: List<Payoff>,
   favoring: Favoring,
-
-  // The latest child whose arrival left more children waiting than the favoring's memory. It and
-  // any older ones that are still waiting have been in a crowd.
-  last_crowded: Int = -1,
+  large_batches: LargeBatches = LargeBatches.new(),
 } where payoffs.size == variations.size >= 1
   claim has_different_names(@variations)
 
@@ -67,7 +65,7 @@ pub type Search<T: Owned> {
   // What `seed` and `run` do with each rating is claimed in proved.stet.
   claim every pub method except [merge_cells, move_edge] { @gallery.improves_on(old @gallery) }
   claim every pub method except [run, report] { identical(@payoffs, old @payoffs) }
-  claim every pub method except [hand_out] { @last_crowded == old @last_crowded }
+  claim every pub method except [hand_out] { identical(@large_batches, old @large_batches) }
   claim every pub method except [hand_out, report, withdraw] { identical(@waiting, old @waiting) }
   claim every pub method except [seed, run, report, merge_cells, move_edge] {
     identical(@gallery, old @gallery)
@@ -87,7 +85,7 @@ pub fn Search.new(
       and result.gallery.champions.is_empty()
       and result.waiting.count() == 0
       and result.waiting.handed_out() == 0
-      and result.last_crowded == -1
+      and result.large_batches.is_empty()
       and identical(result.variations, old variations)
       and identical(result.favoring, favoring)
       and every payoff in result.payoffs { identical(payoff, Payoff {}) }
@@ -161,19 +159,22 @@ pub fn Search.hand_out(edit self, children: Size, edit rng: Rng) -> List<Int> fa
     }
   }
 
-  // The waiting children become a crowd only if there are now more of them than the memory.
-  claim @last_crowded
-    == if succeeds and children > 0 and @waiting.count() > @favoring.memory {
-      @waiting.handed_out() - 1
-    } else {
-      old @last_crowded
-    }
+  claim if succeeds and children > 0 {
+    @large_batches.follows_hand_out(
+      old @large_batches,
+      @waiting.handed_out(),
+      @waiting.count(),
+      @favoring.memory,
+    )
+  } else {
+    identical(@large_batches, old @large_batches)
+  }
 
   // A new child's origin says how it was really made.
-  claim before Waiting<T>.add(_, child, origin, variation, tries) {
+  claim before Waiting<T>.add(_, child, origin, variation, start) {
     (old self).variations.get(variation) is some(chosen)
       and is_child(child, origin, old @gallery, chosen)
-      and tries == (old self).payoffs[variation].tries
+      and start.variation_tries == (old self).payoffs[variation].tries
   }
 
   // Its variation is picked by the chances as they stand.
@@ -185,8 +186,9 @@ pub fn Search.hand_out(edit self, children: Size, edit rng: Rng) -> List<Int> fa
   var numbers = List<Int>()
   for _ in 0..children {
     (chosen, child, origin) = @breed_next(edit rng)
-    number = @waiting.add(child, origin, chosen, @payoffs[chosen].tries)
-    if @waiting.count() > @favoring.memory { @last_crowded = number }
+    start = WaitStart { variation_tries: @payoffs[chosen].tries }
+    number = @waiting.add(child, origin, chosen, start)
+    @large_batches.note_hand_out(number, @waiting.count(), @favoring.memory)
     numbers.push(number)
   }
 
@@ -317,18 +319,18 @@ fn Search.settle(edit self, verdict: Verdict) -> Outcome {
       }
     }
 
-  // It's counted as in a run, unless the child has been in a crowd.
+  // It's counted with the memory that the rule for large batches gives.
   claim earlier.waiting.held_as(verdict.number) is some(held)
     and last Payoff.record(_, outcome, memory) returned _
     and outcome == result
-    and memory
-      == if verdict.number <= earlier.last_crowded {
-        @favoring.memory + earlier.payoffs[held.variation].tries - held.tries
-      } else {
-        @favoring.memory
-      }
+    and memory == earlier.large_batches.due_memory(
+      verdict.number,
+      held.start,
+      earlier.payoffs[held.variation],
+      @favoring.memory,
+    )
 
-  Held { child, variation, tries } = @waiting.release(verdict.number)
+  Held { child, variation, start } = @waiting.release(verdict.number)
   Child { candidate, origin, .. } = take child
   outcome = match verdict.rating {
     some(rating) => @gallery.offer(candidate, rating, origin) catch _ {
@@ -338,8 +340,7 @@ fn Search.settle(edit self, verdict: Verdict) -> Outcome {
   }
 
   edit payoff = @payoffs.get(variation) else panic("a waiting child's variation is this search's")
-  was_crowded = verdict.number <= @last_crowded
-  memory = if was_crowded { payoff.stretch(@favoring.memory, tries) } else { @favoring.memory }
+  memory = @large_batches.memory_for(verdict.number, start, payoff, @favoring.memory)
   payoff.record(outcome, memory)
   outcome
 }

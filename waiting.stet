@@ -6,6 +6,7 @@ import sorted { SortedMap }
 
 import ./gallery { Rating, RatingError }
 import ./history { Origin }
+import ./large_batches { WaitStart }
 
 // Children are numbered from 0, in the order in which they were handed out. A child's number has
 // nothing to do with the id that it gets if it wins.
@@ -30,9 +31,9 @@ pub Refusal is Shown {
   }
 }
 
-// A child, the position of the variation that bred it, and that variation's tries at the time.
-// The child is boxed because the map shifts its entries, and a candidate may hold a large array.
-internal data Held<T: Owned> { child: Box<Child<T>>, variation: Int, tries: Int }
+// A waiting child, with the position of the variation that bred it. The child is boxed because the
+// map shifts its entries, and a candidate may hold a large array.
+internal data Held<T: Owned> { child: Box<Child<T>>, variation: Int, start: WaitStart }
 
 // Where one variation's handed-out children are.
 internal data Tally { waiting: Int = 0, withdrawn: Int = 0 }
@@ -84,7 +85,7 @@ internal fn Waiting.add(
   take candidate: T,
   take origin: Origin,
   variation: Int,
-  tries: Int,
+  start: WaitStart,
 ) -> Int {
   proved require 0 <= variation < @variation_count()
 
@@ -92,11 +93,11 @@ internal fn Waiting.add(
     and identical(held.child.candidate, old candidate)
     and identical(held.child.origin, old origin)
     and held.variation == variation
-    and held.tries == tries
+    and held.start == start
 
   number = @next_number
   child = Box.of(Child { number, candidate, origin })
-  _ = @held.put(number, Held { child, variation, tries })
+  _ = @held.put(number, Held { child, variation, start })
   @next_number += 1
   tally_at(edit @tallies, variation).waiting += 1
   number

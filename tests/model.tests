@@ -236,8 +236,8 @@ fn Model.count_of(self, name: Str, fate: Fate) -> Int {
 }
 
 // The tries that first fill the memory count alike, with one imagined win before them. Each later
-// one takes its share from all that came before. For a child that waited in a crowd, the memory is
-// longer by its variation's tries in the meantime.
+// one takes its share from all that came before. For a child that has been in a large batch, the
+// memory is stretched by its variation's tries in the meantime.
 fn win_rate(tries: [Try], memory: Int) -> F64 {
   var rate = 1.0
   for earlier, it in tries {
@@ -542,7 +542,7 @@ test "a long search in batches agrees with a plain list" {
 }
 
 // The number that are waiting goes above the memory and back below it, again and again.
-test "a search that's only sometimes crowded agrees with a plain list" {
+test "a search whose batches are only sometimes large agrees with a plain list" {
   seed = each(0..12)
   var steps: List<Step> = [:seed(Mark { score: :lowest, place: 1 })], rng = random.new(seed)
   for _ in 0..20 {
