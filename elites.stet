@@ -10,6 +10,7 @@ import ./grid
 import ./history
 import ./move_error
 import ./payoff
+import ./reports
 import ./search
 import ./variation
 import ./waiting
@@ -40,7 +41,7 @@ pub type Child<T: Owned> = waiting.Child<T>
 pub type Children<T: Owned> = waiting.Children<T>
 pub type Mistake = waiting.Mistake
 pub type Refusal = waiting.Refusal
-pub type Verdict = waiting.Verdict
+pub type Verdict = reports.Verdict
 pub type Waiting<T: Owned> = waiting.Waiting<T>
 
 pub type Favoring = payoff.Favoring

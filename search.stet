@@ -5,14 +5,15 @@ must only panic explicitly
 import random { Rng }
 
 import ./breeding { breed, is_child }
-import ./gallery { Gallery, NotAMerge, Outcome, Rating, RatingError, check_rating, is_usable }
+import ./gallery { Gallery, NotAMerge, Outcome, Rating, RatingError, is_usable }
 import ./grid { Grid }
 import ./history { Origin }
 import ./large_batches { LargeBatches, WaitStart }
 import ./move_error { MoveError }
 import ./payoff { Favoring, Payoff }
+import ./reports { Verdict, check_report, in_order_of_number, is_acceptable, numbers_of }
 import ./variation { Variation }
-import ./waiting { Child, Held, Refusal, Verdict, Waiting, tally_at }
+import ./waiting { Child, Held, Refusal, Waiting, tally_at }
 
 pub type SearchError = no_variations | repeated_variation(Text) | no_champions
 
@@ -201,7 +202,7 @@ pub fn Search.report(edit self, verdicts: [Verdict]) -> ignorable List<Outcome> 
   spec earlier = old self
   spec numbers = numbers_of(verdicts)
 
-  claim succeeds == earlier.accepts(verdicts)
+  claim succeeds == is_acceptable(verdicts, earlier.waiting, earlier.gallery.grid)
   claim if fails { identical(self, earlier) }
 
   // The listed children stop waiting, and each is one try.
@@ -232,7 +233,7 @@ pub fn Search.report(edit self, verdicts: [Verdict]) -> ignorable List<Outcome> 
     }
   }
 
-  @check_report(verdicts)
+  check_report(verdicts, @waiting, @gallery.grid)
   order = in_order_of_number(verdicts)
   spec in_order = order.map(at => numbers[at])
   prove every number: Int { in_order.has(number) == numbers.has(number) }
@@ -258,33 +259,6 @@ pub fn Search.report(edit self, verdicts: [Verdict]) -> ignorable List<Outcome> 
   }
 
   outcomes
-}
-
-fn Search.check_report(self, verdicts: [Verdict]) fails Refusal {
-  claim succeeds == @accepts(verdicts)
-
-  @waiting.check_entries(verdicts, it => it.number, it => fault_in(it, @gallery.grid))
-}
-
-fn fault_in(verdict: Verdict, grid: Grid) -> RatingError? {
-  check_rating(try verdict.rating, grid) catch error { return error }
-  none
-}
-
-// Returns the positions of a report's entries.
-fn in_order_of_number(verdicts: [Verdict]) -> List<Int> {
-  claim result.size == verdicts.size
-  claim every at in result { 0 <= at < verdicts.size }
-  claim every at in 0..verdicts.size { result.has(at) }
-  claim every j in 0..result.size {
-    every i in 0..j {
-      result[i] != result[j] and verdicts[result[i]].number <= verdicts[result[j]].number
-    }
-  }
-
-  var entries = List.filled_by(verdicts.size, at => (verdicts[at].number, at))
-  entries.sort()
-  entries.map(entry => entry.1)
 }
 
 // Judges a waiting child against the gallery as it is now, and counts the try.
@@ -434,13 +408,6 @@ pub spec fn Search.off_grid(self) -> Int { @payoffs.sum(it => it.off_grid) }
 pub spec fn Search.unfit(self) -> Int { @payoffs.sum(it => it.unfit) }
 pub spec fn Search.settings(self) -> Favoring { @favoring }
 
-spec fn numbers_of(verdicts: [Verdict]) -> [Int] { verdicts.map(verdict => verdict.number) }
-
-// Whether each entry is for a different waiting child, and no rating is faulty.
-spec fn Search.accepts(self, verdicts: [Verdict]) -> Bool {
-  @waiting.can_release(numbers_of(verdicts)) and are_usable(verdicts, @gallery.grid)
-}
-
 spec fn Search.has_match_for(self, verdict: Verdict) -> Bool {
   if verdict.rating is some(rating) { @gallery.has_match_for(rating) }
 }
@@ -452,12 +419,6 @@ spec fn Search.has_only_gained(self, earlier: Search<T>, verdicts: [Verdict]) ->
         and earlier.waiting.get(verdict.number) is some(child)
         and champion.is_of(child.candidate, rating)
     }
-  }
-}
-
-spec fn are_usable(verdicts: [Verdict], grid: Grid) -> Bool {
-  every verdict in verdicts {
-    if verdict.rating is some(rating) { is_usable(rating, grid) }
   }
 }
 

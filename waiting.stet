@@ -4,16 +4,13 @@ must only panic explicitly
 
 import sorted { SortedMap }
 
-import ./gallery { Rating, RatingError }
+import ./gallery { RatingError }
 import ./history { Origin }
 import ./large_batches { WaitStart }
 
 // Children are numbered from 0, in the order in which they were handed out. A child's number has
 // nothing to do with the id that it gets if it wins.
 pub data Child<T: Owned> { number: Int, candidate: T, origin: Origin }
-
-// One entry of a report. A rating of none marks the child as unfit.
-pub data Verdict { number: Int, rating: Rating? }
 
 pub type Mistake = never_handed_out | no_longer_waiting | listed_twice | bad_rating(RatingError)
 
