@@ -1,6 +1,9 @@
-// Breeds from a gallery's champions, and offers it the children.
+// A search, with its seeds, runs, merges, moves and standings. The calls that hand children out to
+// be rated later are in batches.stet.
 
 must only panic explicitly
+
+part batches
 
 import random { Rng }
 
@@ -138,200 +141,11 @@ pub fn Search.run<T: Owned, E>(
   }
 }
 
-// Breeds this many children from the champions as they stand, and returns their numbers. They stay
-// in `waiting`, where they can be read, until they're reported or withdrawn.
-pub fn Search.hand_out(edit self, children: Size, edit rng: Rng) -> List<Int> fails SearchError {
-  spec first = (old @waiting).handed_out()
-
-  claim fails == @gallery.champions.is_empty()
-  claim if fails { identical(self, old self) }
-  claim @waiting.withdrawn() == (old @waiting).withdrawn()
-  claim if succeeds {
-    result.size == children
-      and @waiting.handed_out() == first + children
-      and every i, number in result { number == first + i and @waiting.has(number) }
-  }
-
-  // The children that were handed out before stay as they were, whether they're waiting or not.
-  claim every number: Int {
-    if number < first {
-      identical(@waiting.held_as(number), (old @waiting).held_as(number))
-    }
-  }
-
-  claim if succeeds and children > 0 {
-    @large_batches.follows_hand_out(
-      old @large_batches,
-      @waiting.handed_out(),
-      @waiting.count(),
-      @favoring.memory,
-    )
-  } else {
-    identical(@large_batches, old @large_batches)
-  }
-
-  // A new child's origin says how it was really made.
-  claim before Waiting<T>.add(_, child, origin, variation, start) {
-    (old self).variations.get(variation) is some(chosen)
-      and is_child(child, origin, old @gallery, chosen)
-      and start.variation_tries == (old self).payoffs[variation].tries
-  }
-
-  // Its variation is picked by the chances as they stand.
-  claim before payoff.pick(payoffs, exploration, _) {
-    identical(payoffs, old @payoffs) and identical(exploration, old @favoring.exploration)
-  }
-
-  if @gallery.champions.is_empty() { fail :no_champions }
-  var numbers = List<Int>()
-  for _ in 0..children {
-    (chosen, child, origin) = @breed_next(edit rng)
-    start = WaitStart { variation_tries: @payoffs[chosen].tries }
-    number = @waiting.add(child, origin, chosen, start)
-    @large_batches.note_hand_out(number, @waiting.count(), @favoring.memory)
-    numbers.push(number)
-  }
-
-  numbers
-}
-
-// Takes ratings for waiting children, and returns their outcomes in the order listed. The ratings
-// take effect in order of number, so it doesn't matter which worker finished first. If any entry is
-// wrong, nothing changes.
-pub fn Search.report(edit self, verdicts: [Verdict]) -> ignorable List<Outcome> fails Refusal {
-  spec earlier = old self
-  spec numbers = numbers_of(verdicts)
-
-  claim succeeds == is_acceptable(verdicts, earlier.waiting, earlier.gallery.grid)
-  claim if fails { identical(self, earlier) }
-
-  // The listed children stop waiting, and each is one try.
-  claim @waiting.withdrawn() == earlier.waiting.withdrawn()
-  claim if succeeds {
-    @waiting.is_without(earlier.waiting, numbers) and @tries() == earlier.tries() + verdicts.size
-  }
-
-  // No child that earns a cell is turned away.
-  claim if succeeds {
-    every verdict in verdicts { @has_match_for(verdict) }
-  }
-
-  // A new champion is one of the listed children, with the rating that it was given.
-  claim @has_only_gained(earlier, verdicts)
-
-  // Ratings take effect in order of number, and each outcome is listed where its entry was.
-  claim before Search<T>.settle(_, next) {
-    verdicts.any(verdict => identical(verdict, next))
-      and every Search<T>.settle(_, done) returned _ { done.number < next.number }
-  }
-
-  claim if succeeds {
-    result.size == verdicts.size and every i, verdict in verdicts {
-      any Search<T>.settle(_, done) returned outcome {
-        identical(done, verdict) and outcome == result[i]
-      }
-    }
-  }
-
-  check_report(verdicts, @waiting, @gallery.grid)
-  order = in_order_of_number(verdicts)
-  spec in_order = order.map(at => numbers[at])
-  prove every number: Int { in_order.has(number) == numbers.has(number) }
-  var outcomes = List.filled(verdicts.size, Outcome.unfit)
-  for step, at in order {
-    invariant outcomes.size == verdicts.size
-    invariant @gallery.improves_on(earlier.gallery)
-    invariant identical(@variations, earlier.variations) and identical(@favoring, earlier.favoring)
-    invariant @waiting.is_without(earlier.waiting, in_order[..step])
-    invariant @waiting.withdrawn() == earlier.waiting.withdrawn()
-    invariant @has_only_gained(earlier, verdicts)
-    invariant @tries() == earlier.tries() + step
-    invariant every i in order[..step] { @has_match_for(verdicts[i]) }
-    invariant every Search<T>.settle(_, done) returned _ { in_order[..step].has(done.number) }
-    invariant every i in order[..step] {
-      any Search<T>.settle(_, done) returned outcome {
-        identical(done, verdicts[i]) and outcome == outcomes[i]
-      }
-    }
-
-    edit listed = outcomes.get(at) else panic("sorting keeps the same positions")
-    listed = @settle(verdicts[at])
-  }
-
-  outcomes
-}
-
-// Judges a waiting child against the gallery as it is now, and counts the try.
-fn Search.settle(edit self, verdict: Verdict) -> Outcome {
-  proved require @waiting.has(verdict.number)
-  proved require if verdict.rating is some(rating) { is_usable(rating, @gallery.grid) }
-
-  spec earlier = old self
-
-  claim @gallery.improves_on(earlier.gallery) and @has_match_for(verdict)
-  claim identical(@variations, earlier.variations) and identical(@favoring, earlier.favoring)
-  claim @waiting.is_without(earlier.waiting, [verdict.number])
-  claim @waiting.withdrawn() == earlier.waiting.withdrawn() and @tries() == earlier.tries() + 1
-
-  // The child gets the outcome that it deserves. If it wins, it's recorded as it was bred.
-  claim @has_only_gained(earlier, [verdict])
-  claim if not result.is_win { identical(@gallery, earlier.gallery) }
-  claim earlier.waiting.get(verdict.number) is some(child) and match verdict.rating {
-    some(rating) =>
-      @gallery.follows_offer(earlier.gallery, child.candidate, rating, child.origin, result)
-    none => result == :unfit
-  }
-
-  // The try goes to the variation that bred it, and to no other.
-  claim earlier.waiting.held_as(verdict.number) is some(held)
-    and every i, payoff in earlier.payoffs {
-      if i == held.variation {
-        @payoffs[i].tries == payoff.tries + 1
-      } else {
-        identical(@payoffs[i], payoff)
-      }
-    }
-
-  // It's counted with the memory that the rule for large batches gives.
-  claim earlier.waiting.held_as(verdict.number) is some(held)
-    and last Payoff.record(_, outcome, memory) returned _
-    and outcome == result
-    and memory == earlier.large_batches.due_memory(
-      verdict.number,
-      held.start,
-      earlier.payoffs[held.variation],
-      @favoring.memory,
-    )
-
-  Held { child, variation, start } = @waiting.release(verdict.number)
-  Child { candidate, origin, .. } = take child
-  outcome = match verdict.rating {
-    some(rating) => @gallery.offer(candidate, rating, origin) catch _ {
-      panic("a report's ratings are checked first")
-    }
-    none => Outcome.unfit
-  }
-
-  edit payoff = @payoffs.get(variation) else panic("a waiting child's variation is this search's")
-  memory = @large_batches.memory_for(verdict.number, start, payoff, @favoring.memory)
-  payoff.record(outcome, memory)
-  outcome
-}
-
-// Drops waiting children that will never be rated, for a reason such as a lost machine. They count
-// as no try, so one that crashes or hangs its own job should be reported as unfit instead. If any
-// number is wrong, nothing changes.
-pub fn Search.withdraw(edit self, numbers: [Int]) fails Refusal {
-  spec earlier = old @waiting
-
-  claim succeeds == earlier.can_release(numbers)
-  claim if fails { identical(self, old self) }
-  claim if succeeds {
-    @waiting.is_without(earlier, numbers)
-      and @waiting.withdrawn() == earlier.withdrawn() + numbers.size
-  }
-
-  @waiting.withdraw(numbers)
+// Picks a variation by the chances as they stand, and returns its position and a child of it.
+inline fn Search.breed_next(self, edit rng: Rng) -> (Int, T, Origin) {
+  chosen = payoff.pick(@payoffs, @favoring.exploration, edit rng)
+  (child, origin) = breed(@gallery, @variations[chosen], edit rng)
+  (chosen, child, origin)
 }
 
 // Moves to a coarser grid, where each cell keeps the best champion of the cells that it's made of.
@@ -394,33 +208,12 @@ pub fn Search.standings(self) -> List<Standing> {
   })
 }
 
-// Picks a variation by the chances as they stand, and returns its position and a child of it.
-inline fn Search.breed_next(self, edit rng: Rng) -> (Int, T, Origin) {
-  chosen = payoff.pick(@payoffs, @favoring.exploration, edit rng)
-  (child, origin) = breed(@gallery, @variations[chosen], edit rng)
-  (chosen, child, origin)
-}
-
 // The claims here and in proved.stet are written in these terms.
 
 pub spec fn Search.tries(self) -> Int { @payoffs.sum(it => it.tries) }
 pub spec fn Search.off_grid(self) -> Int { @payoffs.sum(it => it.off_grid) }
 pub spec fn Search.unfit(self) -> Int { @payoffs.sum(it => it.unfit) }
 pub spec fn Search.settings(self) -> Favoring { @favoring }
-
-spec fn Search.has_match_for(self, verdict: Verdict) -> Bool {
-  if verdict.rating is some(rating) { @gallery.has_match_for(rating) }
-}
-
-spec fn Search.has_only_gained(self, earlier: Search<T>, verdicts: [Verdict]) -> Bool {
-  every cell, champion in @gallery.champions {
-    identical(earlier.gallery.champions.get(cell), some(champion)) or any verdict in verdicts {
-      verdict.rating is some(rating)
-        and earlier.waiting.get(verdict.number) is some(child)
-        and champion.is_of(child.candidate, rating)
-    }
-  }
-}
 
 spec fn has_different_names<T: Owned>(variations: [Variation<T>]) -> Bool {
   every j in 0..variations.size {
