@@ -67,34 +67,13 @@ pub fn Search.report(edit self, verdicts: [Verdict]) -> ignorable List<Outcome> 
   spec numbers = numbers_of(verdicts)
 
   claim succeeds == is_acceptable(verdicts, earlier.waiting, earlier.gallery.grid)
-  claim if fails { identical(self, earlier) }
-
-  // The listed children stop waiting, and each is one try.
-  claim @waiting.withdrawn() == earlier.waiting.withdrawn()
-  claim if succeeds {
-    @waiting.is_without(earlier.waiting, numbers) and @tries() == earlier.tries() + verdicts.size
-  }
-
-  // No child that earns a cell is turned away.
-  claim if succeeds {
-    every verdict in verdicts { @has_match_for(verdict) }
-  }
-
-  // A new champion is one of the listed children, with the rating that it was given.
-  claim @has_only_gained(earlier, verdicts)
+  claim if fails { identical(self, earlier) } else { @has_settled(earlier, verdicts, numbers) }
 
   // Ratings take effect in order of number, and each outcome is listed where its entry was.
-  claim before Search<T>.settle(_, next) {
-    verdicts.any(verdict => identical(verdict, next))
-      and every Search<T>.settle(_, done) returned _ { done.number < next.number }
-  }
-
+  claim before Search<T>.settle(_, next) { is_next<T>(next, verdicts) }
   claim if succeeds {
-    result.size == verdicts.size and every i, verdict in verdicts {
-      any Search<T>.settle(_, done) returned outcome {
-        identical(done, verdict) and outcome == result[i]
-      }
-    }
+    result.size == verdicts.size
+      and every i, verdict in verdicts { was_settled<T>(verdict, result[i]) }
   }
 
   check_report(verdicts, @waiting, @gallery.grid)
@@ -103,23 +82,12 @@ pub fn Search.report(edit self, verdicts: [Verdict]) -> ignorable List<Outcome> 
   prove every number: Int { in_order.has(number) == numbers.has(number) }
   var outcomes = List.filled(verdicts.size, Outcome.unfit)
   for step, at in order {
-    invariant outcomes.size == verdicts.size
-    invariant @gallery.improves_on(earlier.gallery)
-    invariant identical(@variations, earlier.variations) and identical(@favoring, earlier.favoring)
-    invariant @waiting.is_without(earlier.waiting, in_order[..step])
-    invariant @waiting.withdrawn() == earlier.waiting.withdrawn()
-    invariant @has_only_gained(earlier, verdicts)
-    invariant @tries() == earlier.tries() + step
-    invariant every i in order[..step] { @has_match_for(verdicts[i]) }
+    invariant outcomes.size == verdicts.size and @has_settled(earlier, verdicts, in_order[..step])
     invariant every Search<T>.settle(_, done) returned _ { in_order[..step].has(done.number) }
-    invariant every i in order[..step] {
-      any Search<T>.settle(_, done) returned outcome {
-        identical(done, verdicts[i]) and outcome == outcomes[i]
-      }
-    }
+    invariant every i in order[..step] { was_settled<T>(verdicts[i], outcomes[i]) }
 
-    edit listed = outcomes.get(at) else panic("sorting keeps the same positions")
-    listed = @settle(verdicts[at])
+    edit outcome = outcomes.get(at) else panic("sorting keeps the same positions")
+    outcome = @settle(verdicts[at])
   }
 
   outcomes
@@ -132,13 +100,9 @@ fn Search.settle(edit self, verdict: Verdict) -> Outcome {
 
   spec earlier = old self
 
-  claim @gallery.improves_on(earlier.gallery) and @has_match_for(verdict)
-  claim identical(@variations, earlier.variations) and identical(@favoring, earlier.favoring)
-  claim @waiting.is_without(earlier.waiting, [verdict.number])
-  claim @waiting.withdrawn() == earlier.waiting.withdrawn() and @tries() == earlier.tries() + 1
+  claim @has_settled(earlier, [verdict], [verdict.number])
 
   // The child gets the outcome that it deserves. If it wins, it's recorded as it was bred.
-  claim @has_only_gained(earlier, [verdict])
   claim if not result.is_win { identical(@gallery, earlier.gallery) }
   claim earlier.waiting.get(verdict.number) is some(child) and match verdict.rating {
     some(rating) =>
@@ -200,10 +164,37 @@ pub fn Search.withdraw(edit self, numbers: [Int]) fails Refusal {
 
 // The claims are written in these terms.
 
+// Whether the entries with these numbers have taken effect since the earlier search. Their
+// children have stopped waiting, each is one try, and the gallery has gained just what they earned.
+spec fn Search.has_settled(self, earlier: Search<T>, verdicts: [Verdict], numbers: [Int]) -> Bool {
+  @waiting.is_without(earlier.waiting, numbers)
+    and @waiting.withdrawn() == earlier.waiting.withdrawn()
+    and @tries() == earlier.tries() + numbers.size
+    and identical(@variations, earlier.variations)
+    and identical(@favoring, earlier.favoring)
+    and @gallery.improves_on(earlier.gallery)
+    and @has_only_gained(earlier, verdicts)
+    and every verdict in verdicts {
+      if numbers.has(verdict.number) { @has_match_for(verdict) }
+    }
+}
+
+// Whether an entry is one of a report's, with a higher number than any that's been settled.
+spec fn is_next<T: Owned>(next: Verdict, verdicts: [Verdict]) -> Bool {
+  verdicts.any(verdict => identical(verdict, next))
+    and every Search<T>.settle(_, done) returned _ { done.number < next.number }
+}
+
+spec fn was_settled<T: Owned>(verdict: Verdict, outcome: Outcome) -> Bool {
+  any Search<T>.settle(_, done) returned given { identical(done, verdict) and given == outcome }
+}
+
+// Whether the entry's child has nothing to gain, so that it can't have been wrongly turned away.
 spec fn Search.has_match_for(self, verdict: Verdict) -> Bool {
   if verdict.rating is some(rating) { @gallery.has_match_for(rating) }
 }
 
+// Whether each new champion is one of these children, with the rating that it was given.
 spec fn Search.has_only_gained(self, earlier: Search<T>, verdicts: [Verdict]) -> Bool {
   every cell, champion in @gallery.champions {
     identical(earlier.gallery.champions.get(cell), some(champion)) or any verdict in verdicts {
