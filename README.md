@@ -56,6 +56,19 @@ fn main() {
 }
 ```
 
+It prints:
+
+```text
+coverage: 1
+[1, 1] holds 3037, after 91 ancestors
+[0, 1] holds 2656, after 101 ancestors
+[0, 0] holds 2557, after 97 ancestors
+[1, 0] holds 2850, after 93 ancestors
+[2, 1] holds 3024, after 90 ancestors
+[2, 0] holds 2818, after 92 ancestors
+2 champions are left
+```
+
 demo/ breeds a gallery of mazes and draws them in the terminal. Build it with
 `stet build demo/main.stet -o tmp/demo`, and run `tmp/demo`, or `tmp/demo 7` for another seed.
 
@@ -112,6 +125,17 @@ fn main() {
     Console.print("{cell} goes {champion.score.round()} meters")
   }
 }
+```
+
+It prints this, however many cores there are:
+
+```text
+coverage: 1
+[1] goes 45 meters
+[2] goes 56 meters
+[0] goes 26 meters
+[3] goes 58 meters
+[4] goes 56 meters
 ```
 
 Several batches may be out at once, and a report may name any waiting children. Its ratings take
@@ -284,7 +308,7 @@ batches and moves are in search.stet and waiting.stet.
   error a mistake gets, including which entry a `Refusal` names.
 - That `coverage` returns the same figure after a move, and that moving an edge to where it stands
   leaves everything exactly as it was.
-- That the examples above run as shown (test/readme.sh).
+- That the examples above print what's shown (test/readme.sh).
 
 tests/model.tests also compares the map, the ancestries, the waiting children and the standings with
 a plain model, after each step of generated seeds, runs, failed runs, merges, moves, batches, reports

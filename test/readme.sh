@@ -1,5 +1,6 @@
 #!/bin/sh
-# Builds and runs each of README.md's examples just as it's shown, in a program of its own.
+# Builds each of README.md's examples in a program of its own, and checks that it prints just what's
+# shown after it, on one core and on several.
 set -eu
 
 package=$(pwd)
@@ -7,17 +8,21 @@ work=$(mktemp -d)
 trap 'rm -rf "$work"' EXIT
 cd "$work"
 
-awk '/^```stet$/ { file = "example" ++n ".txt"; next } /^```$/ { file = "" } file { print > file }' \
-  "$package/README.md"
+awk '
+  /^```stet$/ { file = "example" ++n ".code"; next }
+  /^```text$/ { file = "example" n ".shown"; next }
+  /^```$/ { file = "" }
+  file { print > file }
+' "$package/README.md"
+
 stet new app tool empty
 cd app
 stet add "$package" local/elites
-for example in ../example*.txt; do
+for example in ../example*.code; do
   cp "$example" src/main.stet
   stet build src/main.stet -o tmp/example
-  STET_CORES=4 tmp/example > several.txt
-  STET_CORES=1 tmp/example > one.txt
-  cat several.txt
-  grep -q '^coverage: 1$' several.txt
-  cmp several.txt one.txt
+  for cores in 1 4; do
+    STET_CORES=$cores tmp/example > printed.txt
+    diff "${example%.code}.shown" printed.txt
+  done
 done
