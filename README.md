@@ -1,12 +1,15 @@
 # elites: the best of every kind
 
-A Stet package that searches for a whole map of good and varied solutions. You give it starting
-candidates, ways to vary them, a score, random numbers and some measurable traits. It keeps one
-champion for each combination of trait ranges, breeds from the champions, and favors the variations
-that have been paying off. The method is known as MAP-Elites.
+This Stet package is for when you'd like a gallery of different good answers, and not a single
+winner. You give it starting candidates, ways to vary them, a score, random numbers and some
+measurable traits. It keeps one champion for each combination of trait ranges, breeds from the
+champions, and favors the variations that have been paying off. The method is known as MAP-Elites.
 
-Add it to a program with `stet add PATH/TO/THIS/FOLDER local/elites`. This one looks for the open
-box that holds the most for its cardboard, at each height and shape:
+## Running a search
+
+Add the package to a program with `stet add PATH/TO/THIS/FOLDER local/elites`. Then make a grid of
+traits, list your variations, seed the search and run it. This program looks for the open box that
+holds the most for its cardboard, at each height and shape:
 
 ```stet
 import random { Rng }
@@ -69,14 +72,25 @@ coverage: 1
 2 champions are left
 ```
 
-demo/ breeds a gallery of mazes and draws them in the terminal. Build it with
+Each axis cuts a trait into ranges, and the grid has a cell for each combination of them. A range
+includes its lower edge, and the last includes its upper edge too. A candidate wins the cell that
+its traits select if that's empty, or if it has a strictly higher score than the champion there. A
+rating with a NaN or the wrong number of traits fails the call.
+
+For each child, the search picks a variation, and draws its parents evenly from all the champions.
+A variation pays off when its child wins a cell. By default, a fifth of the tries are spread evenly,
+and the rest go by each variation's win rate over about its last 200 tries. To change those, pass
+`Favoring { exploration: 0.5, memory: 1000 }`. The same random numbers give the same search, however
+it's split into runs.
+
+For a larger example, demo/ breeds a gallery of mazes and draws them in the terminal. Build it with
 `stet build demo/main.stet -o tmp/demo`, and run `tmp/demo`, or `tmp/demo 7` for another seed.
 
 ## Rating in batches
 
 If ratings come from a slow simulator, from many cores or from your own eye, hand children out, and
-report their ratings when they're ready. This looks for the longest throw for each time in the air,
-and rates each batch on all of the cores:
+report their ratings when they're ready. This program looks for the longest throw for each time in
+the air, and rates each batch on all of the cores:
 
 ```stet
 import cores
@@ -138,11 +152,12 @@ coverage: 1
 [4] goes 56 meters
 ```
 
-Several batches may be out at once, and a report may name any waiting children. Its ratings take
-effect in order of number, however they're listed, so the order in which workers finish doesn't
+Children are bred just as in a run, so handing out and reporting one at a time gives the same
+search. Several batches may be out at once, and a report may name any waiting children. Its ratings
+take effect in order of number, however they're listed, so the order in which workers finish doesn't
 change the search. Separate reports take effect in the order that you make them. Each child is
 judged against the grid and champions as they are by then, and only then counts as a try. Seeds,
-runs, merges and moves of an edge leave waiting children waiting.
+runs, merges and moves leave waiting children waiting.
 
 **If a child crashes or hangs its own job, report it as unfit,** with
 `Verdict { number, rating: none }`. Withdraw a child only for reasons that have nothing to do with
@@ -153,29 +168,34 @@ took 8,519 of 10,000 children, and the search had 89 wins. With those children r
 took 1,252, and the search had 448.
 
 A report or withdrawal with a mistake changes nothing. It fails with a `Refusal`, which has the
-first wrong entry's `number`, and its `mistake`: `:never_handed_out`, `:no_longer_waiting`,
-`:listed_twice` or `:bad_rating(error)`.
+`number` of the first wrong entry in the list, and its `mistake`: `:never_handed_out`,
+`:no_longer_waiting`, `:listed_twice` or `:bad_rating(error)`.
+
+The waiting children are a **large batch** whenever there are more of them than the favoring's
+`memory`. If a child has been in a large batch, the memory for its try is stretched by the tries
+that its variation had during its wait. So a large batch's tries all count alike, however it's split
+into reports, and the tries from before it was handed out count for at most `memory`.
 
 ## Moving an edge
 
 If the standings show many children off the grid, or a boundary is badly placed, move one edge and
 carry on. In the first example, `search.move_edge("height", 3, F64.infinity())` opens the top range.
-The search keeps its champions, coverage, ancestries, standings and waiting children, and rates
-nothing again. A champion that the edge passes goes to the cell that its traits now select.
+The search keeps its champions in their order, and its coverage, ancestries and standings, and rates
+nothing again. A champion that the edge passes goes to the cell that its traits now select, and all
+later calls go by the new edges. Moving an edge to where it stands changes nothing, even from 0
+to -0.
 
-A refused move changes nothing. It fails with a `MoveError`, which is the first of these that
-applies:
+A refused move changes nothing either. It fails with the first `MoveError` of these that applies:
 - `:no_such_axis(name)`
 - `:no_such_edge(position)`
 - `:bad_value(value)`, if it's NaN or would stop the edges from strictly rising
-- `:champion_off_grid(id)` or `:champions_share_cell(id, id)`, since a move never loses a champion.
-  So on a full grid, an edge can't pass one.
+- `:champion_off_grid(id)` or `:champions_share_cell(id, id)`, since a move never loses a champion
 
 ## The calls
 
 | Call | What it does |
 |-|-|
-| `Axis.new(name, edges)`, `Axis.even(name, low, high, ranges)` | Cut a trait into ranges. Each includes its lower edge, and the last includes its upper edge too. `Axis.new` takes infinite edges, for open ends. `Axis.even` fails with `:end_not_finite(name)` unless both ends are finite. |
+| `Axis.new(name, edges)`, `Axis.even(name, low, high, ranges)` | Cut a trait into ranges. `Axis.new` takes infinite edges, for open ends. `Axis.even` fails with `:end_not_finite(name)` unless both ends are finite. |
 | `Grid.new(axes)` | Has a cell for each combination of ranges. A cell is a list with one range's position for each axis, and `grid.cell_of(traits)` finds it. |
 | `Variation.mutation(name, f)`, `Variation.crossover(name, f)` | Make a child from one champion or two. `f` is a named function, which may have stored arguments, as in `nudge(_, _, 0.1)`. |
 | `Search<T>.new(grid, variations, favoring)` | Starts an empty search. `favoring` is optional. |
@@ -183,45 +203,42 @@ applies:
 | `search.run(children, edit rng, rate)` | Breeds that many children. Call it again to carry on, with a `rate` that scores in the same way. `rate` may be a closure that uses ports. If it fails, the run stops and keeps what it found. |
 | `search.hand_out(children, edit rng)` | Breeds that many children without rating them, and returns their numbers. Those count from 0, are never reused, and aren't champions' ids. |
 | `search.waiting.get(number)`, `.children()`, `.count()` | Read one waiting child, go through them all in order of number, or count them. Each has its `number`, `candidate` and `origin`, which names its variation and parents. |
-| `search.report(verdicts)` | Takes a list of `Verdict { number, rating }`, where a rating of none means unfit. Returns one of a seed's five outcomes for each, in the order listed. |
-| `search.withdraw(numbers)` | Drops waiting children that went unrated through no fault of their own, as when a machine is lost. They count as no try. |
+| `search.report(verdicts)` | Takes a list of `Verdict { number, rating }`, and returns one of a seed's five outcomes for each, in the order listed. |
+| `search.withdraw(numbers)` | Drops waiting children that went unrated through no fault of their own. |
 | `search.merge_cells(coarser)` | Moves to a grid with the same axes and ends, and some of the same edges. |
 | `search.move_edge(axis, position, value)` | Moves one edge of the axis with that name, counting from 0. Any edge may move, up or down, and an end may become infinite or finite. |
 | `search.standings()` | Gives each variation's tries, wins, off-grid and unfit children, and chance of being tried next, and how many of its children are `waiting` or were `withdrawn`. |
 | `search.gallery.champions` | Is the map, from each filled cell to its champion's `id`, `candidate`, `score` and `traits`. |
 | `search.gallery.coverage()` | Returns the share of the cells that are filled, from 0 to 1. |
 | `search.gallery.best()`, `.champion_for(traits)` | Return the top champion, or the one in the cell that those traits select. |
-| `search.gallery.ancestry(cell)` | Lists a champion's ancestors, oldest first, and then the champion. Each has its `id`, `score`, `traits` and `origin`, which names its variation and parents. The list can be huge (see below). |
+| `search.gallery.ancestry(cell)` | Lists a champion's ancestors, oldest first, and then the champion. Each has its `id`, `score`, `traits` and `origin`, but no candidate. The list can be huge (see [Limits and timings](#limits-and-timings)). |
 
-A variation pays off when its child wins a cell. By default, a fifth of the tries are spread evenly,
-and the rest go by each variation's win rate over about its last 200 tries. To change those, pass
-`Favoring { exploration: 0.5, memory: 1000 }`.
+## Limits and timings
 
-When more than `memory` children are waiting, the memory stretches to hold them. All of a large
-batch's tries count alike, however it's split into reports, and the tries from before it was handed
-out count for at most `memory`. That leaves two limits:
-- The favor goes mostly by the latest batch, so it can swing if each batch has only a few wins, or
-  if two variations both win all that they can. A child that ties with an earlier one is a miss, so
-  that's likeliest with many children for each cell. Smaller batches give a steadier favor.
+- Only champions breed, so a cell is reached only if one variation can get there from another cell's
+  champion. If coverage stalls, use narrower ranges or bolder variations, and merge cells afterward.
+- On a full grid, an edge can't pass a champion, since two would then share a cell.
+- With large batches, the favor goes mostly by the latest one. So it can swing if each batch has
+  only a few wins, or if two variations both win all that they can. A child that ties with an
+  earlier one is a miss, so that's likeliest with many children for each cell. Smaller batches give
+  a steadier favor.
 - A run or a new batch that's rated partway through a large batch fades it, like any older tries.
+- Each win adds a small record for ancestries, which is never dropped. Empty cells take no memory,
+  and nor does a child that has been reported or withdrawn, unless it won.
+- Reporting or withdrawing a child stays quick however many are waiting, and handing it out and
+  reporting it costs only a few copies of it. A move goes through every champion.
+- **An ancestry can be huge,** and reading one takes time for each entry. With a crossover and
+  scores that keep rising, a champion descends from a large part of all earlier winners. The
+  first example reads every ancestry, but after a long search, read only those that you need.
 
-Only champions breed, so a cell is reached only if one variation can get there from another cell's
-champion. If coverage stalls, use narrower ranges or bolder variations, and merge cells afterward.
-
-Empty cells take no memory. Each win adds a small record for ancestries, which is never dropped.
-Three million children on a grid of a million cells took about 3 seconds and 540 MB, with two moves
-and a merge (test/large.stet). A move goes through every champion, and takes about half a second for
-a million. A child that's reported or withdrawn keeps no memory unless it won. Handing out a million
-and reporting them one at a time, in shuffled order, took about 2 seconds and 150 MB
-(test/many_waiting.stet). Handing out and reporting a child costs a few copies of it, however many
-are waiting. Ten batches of 100, with a megabyte array in each candidate, took about 0.2 seconds
-(test/large_candidates.stet).
-
-**An ancestry can be huge,** and reading one takes time for each entry. With a crossover and scores
-that keep rising, a champion descends from a large part of all earlier winners. Two million children
-on a grid of 100 by 100 took 0.4 seconds, but their ancestries averaged 280,000 entries and 0.09
-seconds each. Reading all 10,000, as the first example's loop does, would take about a quarter of an
-hour. After a long search, read only the ancestries that you need.
+| Job | What it took, roughly |
+|-|-|
+| Running three million children on a million cells, with two moves and a merge (test/large.stet) | 3 seconds and 540 MB |
+| Moving an edge with a million champions | half a second |
+| Handing out a million children, and reporting them one at a time in shuffled order (test/many_waiting.stet) | 2 seconds and 150 MB |
+| Rating ten batches of 100, with a megabyte array in each candidate (test/large_candidates.stet) | 0.2 seconds |
+| Running two million children on a grid of 100 by 100, with a crossover and rising scores | 0.4 seconds |
+| Reading one ancestry after that run, with 280,000 entries on average | 0.09 seconds, or a quarter of an hour for all 10,000 |
 
 ## What's proved
 
