@@ -75,7 +75,7 @@ coverage: 1
 Each axis cuts a trait into ranges, and the grid has a cell for each combination of them. A range
 includes its lower edge, and the last includes its upper edge too. A candidate wins the cell that
 its traits select if that's empty, or if it has a strictly higher score than the champion there. A
-rating with a NaN or the wrong number of traits fails the call.
+rating with a NaN or the wrong number of traits is faulty, and fails the call.
 
 For each child, the search picks a variation, and draws its parents evenly from all the champions.
 A variation pays off when its child wins a cell. By default, a fifth of the tries are spread evenly,
@@ -242,96 +242,62 @@ A refused move changes nothing either. It fails with the first `MoveError` of th
 
 ## What's proved
 
-The map:
-- Each champion's traits are within its cell's ranges, and no other cell's.
-- Seeding, running and reporting never empty a cell or lower `coverage`, and replace a champion only
-  with a strictly higher score. That holds even if they fail partway.
-- Those three calls never turn away a candidate that earns a cell. When one ends, each candidate
-  that it judged to be on the grid has a champion in its cell with at least its score. Each new
-  champion is one of those candidates, with its own rating. That too holds if a run fails partway.
-- `seed` rates its candidate once, returns the right outcome and changes no other cell. A run that
-  finishes has rated as many children as it was asked for.
-- `seed` and `run` fail if, and only if, `rate` fails, a rating has a NaN or the wrong number of
-  traits, or a run has no champion to breed from. A run rates nothing more after that.
-- `best` returns a champion with the highest score, and `champion_for` returns the one in the cell
-  that the traits select.
+The package is generic, and the proofs are checked with candidates of Text, for any variations and
+any ratings. They say nothing of a call in which a variation or `rate` panics.
 
-Batches:
-- `hand_out` fails if, and only if, there's no champion. Otherwise each child gets the next number,
-  which has never been used, and is waiting. Earlier children stay as they were.
-- A report or withdrawal is accepted if, and only if, each entry is for a different waiting child
-  and no rating has a NaN or the wrong number of traits. One that's refused changes nothing.
-- In one that's accepted, exactly the listed children stop waiting, and each adds one to the tries
-  or to the withdrawn children. Nothing else ends a wait or changes a waiting child, and a child
-  never waits again, so none is lost or counted twice.
-- Ratings take effect in order of number. Each child gets the right outcome for the map as it is by
-  then, and the outcomes are returned in the order listed.
-- Handing out and withdrawing change no champion, ancestry, try or win rate.
+- **Cells.** Each champion's traits are within its cell's ranges, and no other cell's. `best`
+  returns a champion with the highest score, and `champion_for` returns the one in the right cell.
+- **Winning.** Seeds, runs and reports never empty a cell or lower `coverage`, replace a champion
+  only with a strictly higher score, and never turn away a candidate that earns a cell. Each new
+  champion is a candidate that they judged, with its own rating. That holds even if a run fails.
+- **Seeds and runs.** `seed` rates its candidate once and returns the right outcome, and a run that
+  finishes has rated as many children as it was asked for. They fail just if `rate` fails, a rating
+  is faulty, or a run has no champion to breed from.
+- **Batches.** `hand_out` fails just if there's no champion, and gives each child a new number. A
+  report or withdrawal is accepted just if each entry is for a different waiting child and no rating
+  is faulty. Then exactly those children stop waiting, and each counts once. Nothing else ends a
+  wait or changes a waiting child. Ratings take effect in order of number, each with the right
+  outcome. Handing out and withdrawing change no champion, ancestry, try or win rate.
+- **Merges.** One is accepted just if the new grid has the same axes in the same order, with the
+  same ends and no new edges. Each cell then has the best champion of the cells that it's made of.
+- **Moves.** One is accepted just if the edge exists, the edges would still rise, and each champion
+  would have a cell to itself. Then only that edge changes, though a champion may change cells.
+- **Refusals.** A refused report, withdrawal, merge or move changes nothing, and a merge or a move
+  never panics.
+- **Ancestries.** One has just the champion and all of its recorded ancestors, once each and oldest
+  first. A record never changes. A seed has no parents, and a child's recorded variation makes it
+  from its recorded parents, for some random numbers. Those were champions when it was bred, and
+  breeding draws each of them by its own call of `rng.below`, over all of the champions.
+- **Standings.** Seeds and merges don't change them, and each child of a finished run or a report
+  adds one try. A win, and any reported try, goes to the variation that bred the child. Each
+  variation's `waiting` is right.
+- **Favor.** Counting a win never lowers a recent win rate, and counting a miss never raises it.
+  Once the memory is full, the newest try's share of the rate is one over the memory. That's
+  stretched just if the child has been in a large batch, by its variation's tries during its wait.
+  A higher rate never gets a lower chance, and no chance is below an even share of `exploration`.
 
-Merges:
-- A merge is accepted if, and only if, the new grid has the same axes in the same order, with the
-  same ends and no new edges.
-- After it, every champion is one of the old ones, and each old champion's traits select a cell
-  whose champion is at least as good. A merge splits no cell and drops none, and one that's refused
-  leaves the map as it was. A merge never panics.
-
-Moves:
-- A move is accepted if, and only if, the axis and the edge exist, the edges would still rise, and
-  each champion would have a cell to itself. Then that edge has its new value, and no other changes.
-- The champions, their order, their ancestries, the standings and the waiting children all stay the
-  same, though a champion may change cells. A refused move changes nothing, and a move never panics.
-
-Ancestries:
-- An ancestry has the champion and all of its recorded ancestors, once each and oldest first, and
-  nobody else. What's recorded of a champion never changes, even after it's replaced.
-- A seed is recorded with no parents. A child's recorded parents were champions when it was bred,
-  and its recorded variation makes it from them, in that order, for some random numbers. A reported
-  winner is recorded with the variation and parents that it was handed out with.
-- Breeding a child takes each parent from its own call of `rng.below`, over all of the champions, so
-  they're equally likely if that call is fair. That `run` and `hand_out` use each child that they
-  breed, and breed in no other way, is only tested.
-
-Standings:
-- A seed or a merge doesn't change them. A run that finishes adds one try for each child, and counts
-  those that won, were off the grid or were unfit. A win goes to the variation that the winner's
-  ancestry names. That a run's other tries, its misses, go to the right variation is only tested.
-- A reported child's try goes to the variation that bred it, and `waiting` is how many of that
-  variation's children are waiting. That a withdrawal goes to the right variation is only tested.
-- Counting a win never lowers a variation's recent win rate, and counting a miss never raises it.
-  After `memory` tries, the newest counts for one part in `memory` of the rate, and older ones fade.
-  That nothing else in a run or a report moves a rate is only tested.
-- If more than `memory` children were waiting at some time during a child's wait, the memory for its
-  try is longer by the tries that its variation had during that wait. Every other try is counted
-  with `memory` itself.
-- A variation with a higher recent win rate is never given a lower chance, and no chance falls below
-  an even share of your `exploration`. That doesn't prove that the one with more wins is favored.
-
-The package is generic, and these proofs are checked with candidates of Text, for any variations
-and any ratings. They're about calls that return or fail, so they say nothing of one in which a
-variation or `rate` panics. The claims about `seed` and `run` are in proved.stet, and those about
-batches and moves are in search.stet and waiting.stet.
+Each claim is beside its code, except that those about `seed` and `run` are in proved.stet.
 
 ## What's only tested
 
-- That favoring has an effect: the values of the win rates and chances, that a better rate gets
-  more tries, and that the tries follow the chances in `standings`. The tests count tries, so they'd
-  miss a lean of a few percent.
-- That large batches favor the variation that pays off, and that a batch's tries all count alike.
-  tests/batch_rates.tests draws batches with their wins in any place and their reports in any order.
-- That a search is the same however it's split into runs, and that it finds good answers.
-- That handing out and reporting one child at a time gives the same search as a run, and that
-  `waiting.children()` and `waiting.count()` agree with `waiting.get`.
-- The exact figures from `coverage` and `cell_count`, where `Axis.even` puts its edges, and which
-  error a mistake gets, including which entry a `Refusal` names.
-- That `coverage` returns the same figure after a move, and that moving an edge to where it stands
-  leaves everything exactly as it was.
-- That the examples above print what's shown (test/readme.sh).
+- The variation with more wins is favored, in runs and in large batches, and a large batch's tries
+  all count alike. The win rates and chances have the right values, and the tries follow the
+  chances. The tests count tries, so they'd miss a lean of a few percent.
+- A run's misses and a withdrawal go to the right variation, and nothing but counting a try moves a
+  win rate in a run or a report.
+- `run` and `hand_out` use each child that they breed, and breed in no other way.
+- A search finds good answers, and is the same however it's split into runs, or if its children are
+  handed out and reported one at a time.
+- `waiting.children()` and `waiting.count()` agree with `waiting.get`.
+- `coverage` and `cell_count` give the right figures, `Axis.even` puts its edges in the right
+  places, and each mistake gets the right error, including the entry that a `Refusal` names.
+- `coverage` is the same after a move, and moving an edge to where it stands changes nothing.
+- The examples above print what's shown (test/readme.sh).
 
-tests/model.tests also compares the map, the ancestries, the waiting children and the standings with
-a plain model, after each step of generated seeds, runs, failed runs, merges, moves, batches, reports
-and withdrawals.
+tests/model.tests also compares a search with a plain model, after each step of generated seeds,
+runs, failed runs, merges, moves, batches, reports and withdrawals.
 
-These are checked on every call, and would panic if they were false: that a win rate stays between 0
-and 1, that there's a variation with a chance of being tried, that the arithmetic in `Axis.even`
-stays finite, that a stretched memory is no shorter and fits in an Int, and that a report or
-withdrawal that has passed its checks can be carried out.
+Some things are checked on every call, and would panic if they were false. A win rate stays between
+0 and 1, some variation has a chance of being tried, the arithmetic in `Axis.even` stays finite, a
+stretched memory is no shorter and fits in an Int, and a report or withdrawal that has passed its
+checks can be carried out.
